@@ -1,0 +1,73 @@
+// Who sends messages, how many, and which partition each one goes to.
+
+// A key names a customer. All of a key's messages go to one partition, which keeps them in order.
+pub table Key | usual_rate: Size {
+  acme        | 24
+  birch       | 18
+  cobalt      | 22
+  dune        | 12
+  ember       | 20
+  fjord       | 26
+  grove       | 16
+  harbor      | 14
+  iris        | 22
+  juno        | 16
+  kite        | 20
+  lumen       | 10
+}
+
+pub type Level = Int where 0 <= it <= 400
+pub type FloodRate = Int where 20 <= it <= 400
+
+// A key can be flooded with extra messages, or split, which deals its messages to every partition.
+pub data Traffic {
+  percent: Level = 100,
+  flood_rate: FloodRate = 120,
+  flooded: Set<Key> = Set(),
+  split: Set<Key> = Set(),
+}
+
+// One key's messages within a batch.
+pub data Run { sender: Key, size: Size }
+
+// The messages that reach one partition in one second, in the order that they're read.
+pub type Batch { pub readonly runs: List<Run>, pub readonly size: Size }
+  claim @size == @runs.sum(run => run.size)
+
+pub fn Batch.new(take runs: List<Run>) -> Batch {
+  size = runs.sum(run => run.size)
+  Batch { runs, size }
+}
+
+// Returns how many messages a key sends each second.
+pub fn Traffic.rate(self, sender: Key) -> Size {
+  flood = if @flooded.has(sender) { @flood_rate } else { 0 }
+  sender.usual_rate * @percent / 100 + flood
+}
+
+// A real stream hashes the key. Here its place in the list stands in for the hash.
+pub fn Key.home(self, partition_count: Size) -> Size {
+  require partition_count > 0
+
+  Int(self) % partition_count
+}
+
+// Returns how many of a key's messages go to one partition each second.
+pub fn Traffic.rate_into(self, sender: Key, partition: Size, partition_count: Size) -> Size {
+  require partition < partition_count
+
+  rate = @rate(sender)
+  places_from_home = (partition - sender.home(partition_count)).floor_mod(partition_count)
+  if not @split.has(sender) {
+    return if places_from_home == 0 { rate } else { 0 }
+  }
+
+  rate / partition_count + (if places_from_home < rate % partition_count { 1 } else { 0 })
+}
+
+pub fn Traffic.batch(self, partition: Size, partition_count: Size) -> Batch {
+  require partition < partition_count
+
+  runs = Key.all.map(sender => Run { sender, size: @rate_into(sender, partition, partition_count) })
+  Batch(runs.filter(run => run.size > 0))
+}
