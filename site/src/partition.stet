@@ -1,0 +1,138 @@
+// One ordered lane of messages, and how far its reader has got.
+//
+// Messages are numbered from 0 as they arrive, and each position is the number of a message:
+//
+//     oldest        saved      position      first_unread         end
+//       |-- done with --|- unsaved -|-- to repeat --|-- never read --|
+import ./traffic { Batch, Key }
+
+pub type ReaderId = Int
+
+// A partition that changes hands, or is rewound, isn't read for this long.
+pub const pause_seconds = 3
+
+pub type Partition {
+  // There's a batch for each second, newest first, so a batch's index is its age.
+  pub readonly batches: List<Batch> = [],
+  pub readonly reader: ReaderId? = none,
+  pub readonly pause_left: Size = 0,
+  pub readonly oldest: Size = 0,
+  pub readonly saved: Size = 0,
+  pub readonly position: Size = 0,
+  pub readonly first_unread: Size = 0,
+  pub readonly end: Size = 0,
+  pub readonly delivered: Size = 0,
+  pub readonly repeated: Size = 0,
+  pub readonly lost: Size = 0,
+}
+  // The saved position may be older than the oldest message, since messages expire regardless.
+  claim max(@oldest, @saved) <= @position <= @first_unread <= @end
+  claim @end - @oldest == @batches.sum(batch => batch.size)
+  // Every message that ever arrived has been read, has been lost, or is still waiting.
+  claim @end == @delivered + @lost + (@end - @first_unread)
+  // Whoever reads next after a pause, or after a time with no reader, starts from what was saved.
+  claim if @pause_left > 0 or @reader is none { @position == max(@saved, @oldest) }
+
+pub fn Partition.new() -> Partition { Partition {} }
+
+// Returns how many messages the reader has ahead of it, including those that it will repeat.
+pub fn Partition.backlog(self) -> Size { @end - @position }
+
+pub fn Partition.unread(self) -> Size { @end - @first_unread }
+
+pub fn Partition.append(edit self, take batch: Batch) {
+  @end += batch.size
+  @batches.insert(0, batch)
+}
+
+// Reads up to `limit` messages in order. Anyone but the partition's own reader gets nothing.
+pub fn Partition.consume(edit self, reader: ReaderId, limit: Size) {
+  spec is_allowed = old @reader == reader and old @pause_left == 0
+  claim if not is_allowed { identical(self, old self) }
+  claim if is_allowed { @position == min(old @position + limit, @end) }
+  claim @repeated - old @repeated == min(@position, old @first_unread) - old @position
+  claim @lost == old @lost
+
+  if @reader != reader or @pause_left > 0 { return }
+  count = min(limit, @backlog())
+  repeats = min(count, @first_unread - @position)
+  @position += count
+  @first_unread += count - repeats
+  @delivered += count - repeats
+  @repeated += repeats
+}
+
+pub fn Partition.save(edit self) { @saved = @position }
+
+pub fn Partition.count_down_pause(edit self) {
+  if @pause_left > 0 { @pause_left -= 1 }
+}
+
+// Drops the messages that have been kept for `retention` seconds.
+pub fn Partition.expire(edit self, retention: Size) {
+  claim @batches == (old @batches)[..min(retention, old @batches.size)]
+
+  // What's lost is each dropped message that nobody had read, and no other.
+  claim @lost - old @lost == range_list(old @oldest, @oldest).count(n => n >= old @first_unread)
+
+  if @batches.size <= retention { return }
+  @oldest += @batches[retention..].sum(batch => batch.size)
+  @batches.truncate(retention)
+  @position = max(@position, @oldest)
+  if @first_unread < @oldest {
+    @lost += @oldest - @first_unread
+    @first_unread = @oldest
+  }
+}
+
+// Forgets the progress that wasn't saved, as a reader does when it dies.
+pub fn Partition.return_to_saved(edit self) { @position = max(@saved, @oldest) }
+
+// Takes the partition from whoever has it, and gives it to `reader`, or to nobody.
+pub fn Partition.hand_over(edit self, reader: ReaderId?) {
+  claim @reader == reader and @saved == old @saved and @position == max(@saved, @oldest)
+
+  @return_to_saved()
+  @reader = reader
+  @pause_left = if reader is none { 0 } else { pause_seconds }
+}
+
+// Returns how many whole seconds of arrivals come after a position.
+fn Partition.seconds_after(self, position: Size) -> Size {
+  var first: Int = @end
+  for age, batch in @batches {
+    first -= batch.size
+    if first < position { return age }
+  }
+
+  @batches.size
+}
+
+// Moves the saved position back over `seconds` of arrivals, or as many as are still kept, and
+// restarts the reader from there.
+pub fn Partition.rewind(edit self, seconds: Size) {
+  // A rewind never skips a message, and never brings a lost one back.
+  claim @saved == @position <= old @position
+  claim @lost == old @lost and @first_unread == old @first_unread and @reader == old @reader
+
+  @hand_over(@reader)
+  batch_count = min(@seconds_after(@position) + seconds, @batches.size)
+  first = @end - @batches[..batch_count].sum(batch => batch.size)
+  @position = min(@position, first)
+  @saved = @position
+}
+
+// Returns how much of the backlog is one key's.
+pub fn Partition.backlog_from(self, sender: Key) -> Int {
+  var left = @backlog(), found = 0
+  for batch in @batches {
+    if left == 0 { break }
+    for run in reverse batch.runs {
+      waiting = min(left, run.size)
+      left -= waiting
+      if run.sender == sender { found += waiting }
+    }
+  }
+
+  found
+}
