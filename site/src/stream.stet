@@ -1,16 +1,24 @@
 // A stream and its group of readers, simulated a second at a time. Nothing here is random, so
 // running a copy ahead says exactly what will happen.
-import ./assignment
+import ./happening { Entry, Happening }
 import ./partition { Partition, ReaderId }
+import ./reading
+import ./rebalancing { new_readers_start_from_saved }
 import ./settings { Settings }
 import ./traffic { Traffic }
 
 pub const max_partitions = 8
 pub const max_readers = 10
 
+// The group gives up on a reader after this many seconds of silence.
+pub const timeout_seconds = 6
+
 pub type PartitionCount = Int where 1 <= it <= max_partitions
 
-pub data Reader { key id: ReaderId }
+// A reader that has been killed keeps its partitions until it times out.
+pub data Reader { key id: ReaderId, times_out_at: Size? = none }
+
+pub fn Reader.is_alive(self) -> Bool { @times_out_at is none }
 
 pub type Stream {
   pub traffic: Traffic,
@@ -18,6 +26,9 @@ pub type Stream {
   pub readonly partitions: List<Partition>,
   pub readonly readers: List<Reader> = [],
   pub readonly second: Size = 0,
+  // The number of seconds in which at least one partition wasn't being read.
+  pub readonly paused_seconds: Size = 0,
+  pub readonly log: List<Entry> = [],
   next_id: ReaderId = 1,
 }
   claim 1 <= @partitions.size <= max_partitions and @readers.size <= max_readers
@@ -26,16 +37,14 @@ pub type Stream {
     every earlier in 0..later { @readers[earlier].id < @readers[later].id }
   }
   claim every reader in @readers { reader.id < @next_id }
-
-// Every partition that changed hands between two moments starts again from its saved position, or
-// from the oldest message if the saved one has expired.
-spec fn new_readers_start_from_saved(before: [Partition], after: [Partition]) -> Bool {
-  every index in 0..after.size {
-    lane = after[index]
-    (index < before.size and lane.reader == before[index].reader)
-      or lane.position == max(lane.saved, lane.oldest)
+  // No partition is left with a reader that has gone, or without one while there are any.
+  claim every lane in @partitions {
+    if lane.reader is some(id) {
+      @readers.any(reader => reader.id == id)
+    } else {
+      @readers.is_empty()
+    }
   }
-}
 
 pub fn Stream.new(
   partition_count: PartitionCount,
@@ -48,10 +57,18 @@ pub fn Stream.new(
 // Returns how many messages reach a partition each second.
 pub fn Stream.inflow(self, index: Size) -> Size { @traffic.batch(index, @partitions.size).size }
 
+pub fn Stream.indexes(self) -> List<Size> { List.filled_by(@partitions.size, index => Size(index)) }
+
 pub fn Stream.held_by(self, reader: ReaderId) -> List<Size> {
-  indexes = List.filled_by(@partitions.size, index => Size(index))
-  indexes.filter(index => @partitions[index].reader == reader)
+  @indexes().filter(index => @partitions[index].reader == reader)
 }
+
+pub fn Stream.is_being_read(self, index: Size) -> Bool {
+  lane = @partitions[index]
+  lane.pause_left == 0 and @readers.any(reader => lane.reader == reader.id and reader.is_alive())
+}
+
+pub fn Stream.living_readers(self) -> List<Reader> { @readers.filter(reader => reader.is_alive()) }
 
 pub fn Stream.backlog(self) -> Int { @partitions.sum(lane => lane.backlog()) }
 pub fn Stream.lost(self) -> Int { @partitions.sum(lane => lane.lost) }
@@ -67,76 +84,107 @@ pub fn Stream.tick(edit self) {
     @partitions[index].append(@traffic.batch(index, partition_count))
   }
 
+  if not @indexes().all(index => @is_being_read(index)) { @paused_seconds += 1 }
   is_time_to_save = @second % @settings.save_interval == 0
   for reader in @readers {
-    read_for_a_second(edit @partitions, reader.id, @settings.read_rate)
-    if is_time_to_save { save_positions(edit @partitions, reader.id) }
+    if not reader.is_alive() { continue }
+    reading.read_for_a_second(edit @partitions, reader.id, @settings.read_rate)
+    if is_time_to_save { reading.save_positions(edit @partitions, reader.id) }
   }
 
   for edit lane in @partitions {
     lane.count_down_pause()
     lane.expire(@settings.retention)
   }
+
+  if @readers.any(reader => reader.times_out_at == @second) { @regroup() }
 }
 
 pub fn Stream.run(edit self, seconds: Size) {
   for _ in 0..seconds { @tick() }
 }
 
-// A reader shares its time equally among its partitions. It starts with the shortest backlog, so
-// that the time one partition doesn't need goes to the others.
-fn read_for_a_second(edit partitions: List<Partition>, reader: ReaderId, rate: Size) {
-  claim partitions.size == old partitions.size
-  claim every index in 0..partitions.size {
-    before = (old partitions)[index]
-    partitions[index].reader == before.reader
-      and (before.reader == reader or identical(partitions[index], before))
-  }
-
-  indexes = List.filled_by(partitions.size, index => Size(index))
-  var turns = indexes.filter(
-    index => partitions[index].reader == reader and partitions[index].pause_left == 0
-  )
-  turns.sort_by(index => partitions[index].backlog())
-  var left = rate
-  for done, index in turns {
-    share = min(partitions[index].backlog(), left / (turns.size - done))
-    partitions[index].consume(reader, share)
-    left -= share
-  }
-}
-
-fn save_positions(edit partitions: List<Partition>, reader: ReaderId) {
-  for edit lane in partitions {
-    if lane.reader == reader { lane.save() }
-  }
-}
-
 // Adds readers, as many as there's room for, in one rebalance.
 pub fn Stream.add_readers(edit self, count: Size) {
   claim new_readers_start_from_saved(old @partitions, @partitions)
 
-  joining = min(count, max_readers - @readers.size)
+  joining = min(count, max_readers - @living_readers().size)
   if joining == 0 { return }
+  @note(:joined(joining))
+  @regroup(joining: joining)
+}
+
+// Shuts a reader down cleanly. It saves its positions and says that it's leaving.
+pub fn Stream.stop(edit self, id: ReaderId) {
+  claim new_readers_start_from_saved(old @partitions, @partitions)
+
+  if not @living_readers().any(reader => reader.id == id) { return }
+  @note(:stopped(id))
+  @regroup(leaving: id)
+}
+
+// Crashes a reader. It saves nothing and tells nobody.
+pub fn Stream.kill(edit self, id: ReaderId) {
+  claim @partitions.size == old @partitions.size
+  claim every index in 0..@partitions.size {
+    (before, after) = ((old @partitions)[index], @partitions[index])
+    after.reader == before.reader and after.saved == before.saved
+  }
+
+  at = @readers.find_where(reader => reader.id == id and reader.is_alive()) else return
+  @readers[at].times_out_at = @second + timeout_seconds
+  backlog_before = @backlog()
+  for edit lane in @partitions {
+    if lane.reader == id { lane.return_to_saved() }
+  }
+
+  @note(:killed(id, @backlog() - backlog_before))
+}
+
+// Rewinds the saved position of one partition, or of them all.
+pub fn Stream.rewind(edit self, seconds: Size, only: Size? = none) {
+  backlog_before = @backlog()
+  for index in 0..@partitions.size {
+    if only is none or only == index { @partitions[index].rewind(seconds) }
+  }
+
+  @note(:rewound(@backlog() - backlog_before))
+}
+
+// Adds partitions. New messages are routed afresh, and the old ones stay where they are.
+pub fn Stream.grow_to(edit self, partition_count: Size) {
+  claim new_readers_start_from_saved(old @partitions, @partitions)
+
+  if not @partitions.size < partition_count <= max_partitions { return }
+  @note(:grew(partition_count))
+  @regroup(new_partitions: partition_count - @partitions.size)
+}
+
+fn Stream.note(edit self, take what: Happening) { @log.push(Entry { second: @second, what }) }
+
+// Changes the group, and reassigns the partitions. Every reader has to answer a rebalance, so any
+// that are dead are found out here, even if they haven't timed out yet.
+fn Stream.regroup(
+  edit self,
+  joining: Size = 0,
+  leaving: ReaderId? = none,
+  new_partitions: Size = 0,
+) {
+  require @living_readers().size + joining <= max_readers
+  require @partitions.size + new_partitions <= max_partitions
+  claim new_readers_start_from_saved(old @partitions, @partitions)
+
+  for dead in @readers.filter(reader => not reader.is_alive()) { @note(:dropped(dead.id)) }
+  able_to_save = @living_readers().map(reader => reader.id)
+  @readers.retain(reader => reader.is_alive())
+  @readers.retain(reader => leaving != reader.id)
   for _ in 0..joining {
     @readers.push(Reader { id: @next_id })
     @next_id += 1
   }
 
-  @rebalance()
-}
-
-fn Stream.rebalance(edit self) {
-  claim new_readers_start_from_saved(old @partitions, @partitions)
-
-  ids = @readers.map(reader => reader.id)
-  before = @partitions.map(lane => lane.reader)
-  for index, owner in assignment.assign(before, ids) {
-    edit lane = @partitions[index]
-    if lane.reader == owner and not @settings.pauses_all { continue }
-
-    // A reader that's still there saves before it lets go, so nothing is repeated.
-    if lane.reader is some(id) and ids.has(id) { lane.save() }
-    lane.hand_over(owner)
-  }
+  @partitions.grow_by(new_partitions, Partition())
+  members = @readers.map(reader => reader.id)
+  report = rebalancing.rebalance(edit @partitions, members, able_to_save, @settings.pauses_all)
+  @note(:rebalanced(report))
 }

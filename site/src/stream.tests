@@ -40,3 +40,55 @@ test "a rebalance can pause every partition" {
 }
 
 test "the group stops growing at its limit" { expect settled(99).readers.size == 10 }
+
+fn owners(stream: Stream) -> List<Int> { stream.partitions.map(lane => lane.reader else 0) }
+
+test "a killed reader holds its partitions until it times out, and its unsaved work is repeated" {
+  var stream = settled(3)
+  stream.run(7)
+  stream.kill(1)
+  stream.run(5)
+  expect owners(stream) == [1, 2, 3, 1, 2, 3]
+
+  // Killing it again doesn't put the timeout off.
+  stream.kill(1)
+  stream.run(1)
+  expect owners(stream) == [2, 2, 3, 3, 2, 3]
+  expect stream.partitions[0].position == 30 * 40
+  stream.run(30)
+  expect stream.repeated() == 7 * (40 + 28)
+  expect stream.paused_seconds - settled(3).paused_seconds == 6 + 3
+}
+
+test "a stopped reader hands over at once, and nothing is repeated" {
+  var stream = settled(3)
+  stream.run(7)
+  stream.stop(1)
+  expect owners(stream) == [2, 2, 3, 3, 2, 3]
+  expect stream.partitions[0].position == 37 * 40
+  stream.run(30)
+  expect stream.repeated() == 0
+}
+
+test "a reader that joins takes a dead one's place without waiting for the timeout" {
+  var stream = settled(3)
+  stream.kill(2)
+  stream.add_readers(1)
+  expect owners(stream) == [1, 4, 3, 1, 4, 3]
+}
+
+test "rewinding one partition repeats its messages alone" {
+  var stream = settled(6)
+  stream.rewind(10, only: 2)
+  expect backlogs(stream) == [0, 0, 440, 0, 0, 0]
+  stream.run(20)
+  expect (stream.backlog(), stream.repeated(), stream.lost()) == (0, 440, 0)
+}
+
+test "a new partition goes to an idle reader, and there are never more than eight" {
+  var stream = settled(7)
+  stream.grow_to(7)
+  stream.grow_to(9)
+  stream.grow_to(2)
+  expect owners(stream) == [1, 2, 3, 4, 5, 6, 7]
+}

@@ -1,0 +1,48 @@
+// Hands partitions from one reader to the next.
+import ./assignment
+import ./happening { Move, Rebalance }
+import ./partition { Partition, ReaderId }
+
+// Every partition that changed hands between two moments starts again from its saved position, or
+// from the oldest message if the saved one has expired.
+pub spec fn new_readers_start_from_saved(before: [Partition], after: [Partition]) -> Bool {
+  every index in 0..after.size {
+    lane = after[index]
+    (index < before.size and lane.reader == before[index].reader)
+      or lane.position == max(lane.saved, lane.oldest)
+  }
+}
+
+// Shares the partitions among `members`. A reader that's able to saves before it lets go of a
+// partition, so that nothing is repeated.
+pub fn rebalance(
+  edit partitions: List<Partition>,
+  members: [ReaderId],
+  able_to_save: [ReaderId],
+  pauses_all: Bool,
+) -> Rebalance {
+  claim partitions.size == old partitions.size
+  claim new_readers_start_from_saved(old partitions, partitions)
+  claim every lane in partitions {
+    if lane.reader is some(id) { members.has(id) } else { members.is_empty() }
+  }
+
+  before = partitions.map(lane => lane.reader)
+  var report = Rebalance {
+    moves: [],
+    paused: 0,
+    moves_if_dealt: assignment.moves_if_dealt(before, members),
+  }
+
+  for index, owner in assignment.assign(before, members) {
+    edit lane = partitions[index]
+    is_moving = lane.reader != owner
+    if not is_moving and not pauses_all { continue }
+    if lane.reader is some(id) and able_to_save.has(id) { lane.save() }
+    lane.hand_over(owner)
+    report.paused += 1
+    if is_moving and owner is some(to) { report.moves.push(Move { partition: index, to }) }
+  }
+
+  report
+}
