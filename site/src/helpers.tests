@@ -1,3 +1,4 @@
+import ./command { Command }
 import ./stream { Stream }
 
 // Six partitions that are sent 40, 32, 44, 28, 40 and 36 a second. The readers have caught up, and
@@ -6,5 +7,20 @@ pub fn settled(readers: Size) -> Stream {
   var stream = Stream(6)
   stream.add_readers(readers)
   stream.run(30)
+  stream
+}
+
+pub type Wait = Int where 0 <= it <= 20
+
+// Plays a generated session, in which each command is followed by a wait. Messages are kept only
+// briefly, so that many sessions lose some.
+pub fn played(session: [(Command, Wait)]) -> Stream {
+  var stream = settled(3)
+  stream.settings.retention = 30
+  for (command, seconds) in session {
+    command.apply(edit stream)
+    stream.run(seconds)
+  }
+
   stream
 }
