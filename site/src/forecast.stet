@@ -51,7 +51,7 @@ pub fn Forecast.clears_in(self) -> Int? { @backlogs.find(0).map(index => index +
 pub data Outcome { key readers: Size, backlog: Int, lost: Int }
 
 pub fn outcomes_by_group_size(stream: Stream) -> List<Outcome> {
-  List.filled_by(max_readers, index => outcome_with(stream, index + 1))
+  List.filled_by(max_readers, index => outcome_with(copy stream, index + 1))
 }
 
 fn outcome_with(take stream: Stream, readers: Size) -> Outcome {

@@ -1,5 +1,7 @@
+pub const max_retention = 300
+
 pub type ReadRate = Int where 20 <= it <= 300
-pub type Retention = Int where 30 <= it <= 300
+pub type Retention = Int where 30 <= it <= max_retention
 pub type SaveInterval = Int where 1 <= it <= 30
 
 pub data Settings {

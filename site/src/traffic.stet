@@ -45,6 +45,8 @@ pub fn Traffic.rate(self, sender: Key) -> Size {
   sender.usual_rate * @percent / 100 + flood
 }
 
+pub fn Traffic.total_rate(self) -> Int { Key.all.sum(sender => @rate(sender)) }
+
 // A real stream hashes the key. Here its place in the list stands in for the hash.
 pub fn Key.home(self, partition_count: Size) -> Size {
   require partition_count > 0

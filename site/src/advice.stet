@@ -1,0 +1,167 @@
+// Works out why there's a backlog, and what would help.
+import ./command { Command }
+import ./forecast { Forecast }
+import ./partition { ReaderId }
+import ./settings { ReadRate, max_retention }
+import ./stream { Stream, max_partitions }
+import ./traffic { Key }
+
+pub type Finding =
+  | keeping_up
+  | catching_up
+  | no_readers
+  | dead_reader(ReaderId)
+  | too_few_readers(fullest: ReaderId)
+  | overloaded_key(Key)
+  | too_few_partitions(busiest: Size)
+  | slow_readers(busiest: Size)
+  | one_partition_behind(Size)
+
+pub data Advice { finding: Finding, remedy: Command? = none }
+
+spec fn asks_for_readers(advice: Advice) -> Bool {
+  advice.remedy is some(:add_readers(_)) or advice.finding is :no_readers | :too_few_readers(_)
+}
+
+// The backlog comes from a partition if more than half of it is there. The partition has its own
+// reader if it has a reader that holds no other.
+spec fn is_source_with_own_reader(stream: Stream, index: Size) -> Bool {
+  lanes = stream.partitions
+  2 * lanes[index].backlog() > lanes.sum(lane => lane.backlog())
+    and lanes[index].reader is not none
+    and every other in 0..lanes.size {
+      other == index or lanes[other].reader != lanes[index].reader
+    }
+}
+
+pub fn advise(stream: Stream, is_loss_coming: Bool) -> Advice {
+  claim every index in 0..stream.partitions.size {
+    if is_source_with_own_reader(stream, index) { not asks_for_readers(result) }
+  }
+
+  // Nobody is told to pay for a reader that would sit idle.
+  claim if result.remedy is some(:add_readers(count)) {
+    1 <= count and stream.living_readers().size + count <= stream.partitions.size
+  }
+
+  if stream.readers.is_empty() {
+    return Advice { finding: :no_readers, remedy: :add_readers(readers_needed(stream) else 1) }
+  }
+
+  dead = stream.readers.first_where(
+    reader => not reader.is_alive() and not stream.held_by(reader.id).is_empty()
+  )
+  if dead is some(reader) { return Advice { finding: :dead_reader(reader.id) } }
+  if advise_on_full_partition(stream) is some(advice) { return advice }
+  if lone_source(stream) is some(index) {
+    return Advice {
+      finding: :one_partition_behind(index),
+      remedy: more_time(stream, is_loss_coming),
+    }
+  }
+
+  if full_reader(stream) is some(reader) and readers_needed(stream) is some(count) {
+    return Advice { finding: :too_few_readers(reader), remedy: :add_readers(count) }
+  }
+
+  if stream.backlog() == 0 { return Advice { finding: :keeping_up } }
+  Advice { finding: :catching_up, remedy: more_time(stream, is_loss_coming) }
+}
+
+// A reader that's sent exactly what it can read never recovers from a pause, so that's too much.
+pub fn is_too_much(stream: Stream, rate: Int) -> Bool { rate >= stream.settings.read_rate }
+
+// Returns how many messages are sent to a reader's partitions each second.
+pub fn load_on(stream: Stream, reader: ReaderId) -> Int {
+  stream.held_by(reader).sum(index => stream.inflow(index))
+}
+
+// A key is overloaded if it's too much for a reader by itself, or if its partition is too much and
+// the key sends at least twice the average.
+pub fn is_overloaded(stream: Stream, sender: Key) -> Bool {
+  if stream.traffic.split.has(sender) { return false }
+  rate = stream.traffic.rate(sender)
+  stands_out = rate * Key.all.size >= 2 * stream.traffic.total_rate()
+  is_home_full = is_too_much(stream, stream.inflow(sender.home(stream.partitions.size)))
+  is_too_much(stream, rate) or (stands_out and is_home_full)
+}
+
+// No number of readers helps a partition that's too much for one of them.
+fn advise_on_full_partition(stream: Stream) -> Advice? {
+  claim if result is some(advice) { not asks_for_readers(advice) }
+
+  busiest = try stream.indexes().max_by(index => stream.inflow(index))
+  if not is_too_much(stream, stream.inflow(busiest)) { return none }
+  could_be_spread = not is_too_much(stream, stream.traffic.total_rate() / max_partitions)
+  overloaded = Key.all.filter(sender => is_overloaded(stream, sender))
+  if could_be_spread and overloaded.max_by(sender => stream.traffic.rate(sender)) is some(hottest) {
+    return Advice { finding: :overloaded_key(hottest), remedy: :split(hottest, true) }
+  }
+
+  if partitions_needed(stream) is some(count) {
+    return Advice { finding: :too_few_partitions(busiest), remedy: :grow_to(count) }
+  }
+
+  fast_enough = ReadRate.of(stream.inflow(busiest) / 10 * 10 + 10)
+  Advice {
+    finding: :slow_readers(busiest),
+    remedy: fast_enough.map(rate => Command.set_read_rate(rate)),
+  }
+}
+
+// Returns the partition that has most of the backlog, if it also has a reader to itself.
+fn lone_source(stream: Stream) -> Size? {
+  total = stream.backlog()
+  for index, lane in stream.partitions {
+    if 2 * lane.backlog() > total and has_own_reader(stream, index) { return index }
+  }
+
+  none
+}
+
+pub fn has_own_reader(stream: Stream, index: Size) -> Bool {
+  reader = stream.partitions[index].reader else return false
+  for other, lane in stream.partitions {
+    if other != index and lane.reader == reader { return false }
+  }
+
+  true
+}
+
+fn full_reader(stream: Stream) -> ReaderId? {
+  fullest = try stream.readers.max_by(reader => load_on(stream, reader.id))
+  if is_too_much(stream, load_on(stream, fullest.id)) { fullest.id } else { none }
+}
+
+// Returns the fewest new readers that leave every reader with time to spare.
+fn readers_needed(stream: Stream) -> Size? {
+  claim if result is some(count) {
+    1 <= count and stream.living_readers().size + count <= stream.partitions.size
+  }
+
+  for count in 1..=stream.partitions.size - stream.living_readers().size {
+    if full_reader(Command.add_readers(count).tried_on(copy stream)) is none { return count }
+  }
+
+  none
+}
+
+// Returns the fewest partitions, more than there are now, with which none is too much for a reader.
+fn partitions_needed(stream: Stream) -> Size? {
+  for count in stream.partitions.size + 1..=max_partitions {
+    inflows = List.filled_by(count, index => stream.traffic.batch(index, count).size)
+    if not inflows.any(inflow => is_too_much(stream, inflow)) { return count }
+  }
+
+  none
+}
+
+// A backlog that's shrinking can still lose its oldest messages, unless they're kept for longer.
+// While any reader is full, that would only put the loss off.
+fn more_time(stream: Stream, is_loss_coming: Bool) -> Command? {
+  claim result is none | some(:set_retention(_))
+
+  if not is_loss_coming or full_reader(stream) is not none { return none }
+  remedy = Command.set_retention(max_retention)
+  if Forecast(remedy.tried_on(stream)).first_loss() is none { remedy } else { none }
+}
