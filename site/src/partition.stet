@@ -124,14 +124,11 @@ pub fn Partition.rewind(edit self, seconds: Size) {
 
 // Returns how much of the backlog is one key's.
 pub fn Partition.backlog_from(self, sender: Key) -> Int {
-  var left = @backlog(), found = 0
+  var left: Int = @backlog(), found = 0
   for batch in @batches {
-    if left == 0 { break }
-    for run in reverse batch.runs {
-      waiting = min(left, run.size)
-      left -= waiting
-      if run.sender == sender { found += waiting }
-    }
+    if left <= 0 { break }
+    found += batch.count_among_last(left, sender)
+    left -= batch.size
   }
 
   found

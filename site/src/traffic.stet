@@ -39,6 +39,18 @@ pub fn Batch.new(take runs: List<Run>) -> Batch {
   Batch { runs, size }
 }
 
+// Returns how many of the batch's last `count` messages are one key's.
+pub fn Batch.count_among_last(self, count: Int, sender: Key) -> Int {
+  var left = count, found = 0
+  for run in reverse @runs {
+    taken = min(left, run.size)
+    left -= taken
+    if run.sender == sender { found += taken }
+  }
+
+  found
+}
+
 // Returns how many messages a key sends each second.
 pub fn Traffic.rate(self, sender: Key) -> Size {
   flood = if @flooded.has(sender) { @flood_rate } else { 0 }
