@@ -1,0 +1,21 @@
+// The main picture: keys, the partitions that they feed, and the readers of those.
+import ./lanes { Lanes, Legend }
+import ./session
+import ./wording
+
+pub view Board() {
+  <section class="panel board speed-{session.speed.name}" aria-label="The stream">
+    <div class="headings" aria-hidden="true">
+      <span>"Keys · click to flood"</span>
+      <span class="ages">
+        <span>"Just arrived"</span>
+        <span class="edge">
+          "Expires after {wording.clock(session.current.settings.retention)}"
+        </span>
+      </span>
+      <span>"Backlog"</span>
+    </div>
+    <Lanes/>
+    <footer><Legend/></footer>
+  </section>
+}

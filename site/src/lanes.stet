@@ -1,0 +1,87 @@
+// The partitions, each drawn as a lane that runs from its keys to the edge where messages expire.
+import icons { Icon }
+import ./partition { Partition }
+import ./session
+import ./track { Layer }
+import ./traffic { Key }
+
+pub view Lanes() {
+  live height = track.full_height(session.current)
+
+  <ol class="lanes" aria-label="Partitions">
+    for index, lane in session.current.partitions key index {
+      <li class="lane">
+        <div class="keys">
+          for sender in Key.all {
+            if sender.home(session.current.partitions.size) == index { <KeyChip sender={sender}/> }
+          }
+        </div>
+        <div class="name">
+          <strong>"P{index}"</strong>
+          <small class="inflow">"{session.current.inflow(index)}/s"</small>
+        </div>
+        <Track index={index} lane={lane} height={@height}/>
+        <div class="standing">
+          <strong class="backlog" class.muted={lane.backlog() == 0}>
+            {lane.backlog().with_commas()}
+          </strong>
+        </div>
+      </li>
+    }
+  </ol>
+}
+
+view KeyChip(sender: Key) {
+  live is_flooded = session.current.traffic.flooded.has(sender)
+
+  <button
+    class="plain key"
+    aria-label="Flood {sender.name}"
+    aria-pressed={@is_flooded}
+    on.click={session.run(:flood(sender, not @is_flooded))}
+  >
+    if session.current.traffic.split.has(sender) {
+      <Icon name={icons.split}/>
+    } else if @is_flooded {
+      <Icon name={icons.flame}/>
+    }
+    {sender.name}
+  </button>
+}
+
+view Track(index: Size, lane: Partition, height: Int) {
+  live retention = session.current.settings.retention
+  live paths = track.paths(lane, session.current.traffic.flooded)
+
+  <div class="track">
+    <svg
+      viewBox="0 {-height} {@retention} {height}"
+      preserveAspectRatio="none"
+      role="img"
+      aria-label="P{index} has a backlog of {lane.backlog()}"
+    >
+      // The key starts the slide afresh each second.
+      <g class="bars" key={session.current.second}>
+        for layer in Layer.all { <path class="layer-{layer.name}" d={@paths[Int(layer)]}/> }
+      </g>
+      <path class="limit" d="M0 {-session.current.settings.read_rate}H{@retention}"/>
+    </svg>
+    <span class="saved" style.left="{percent_along(lane, lane.saved, @retention)}%"></span>
+    <span class="cursor" style.left="{percent_along(lane, lane.position, @retention)}%"></span>
+  </div>
+}
+
+fn percent_along(lane: Partition, position: Size, retention: Int) -> F64 {
+  min(100.0 * track.age_of(lane, position) / F64(retention), 100.0)
+}
+
+pub view Legend() {
+  <ul class="legend" aria-label="Legend">
+    for layer in Layer.all {
+      <li><i class="swatch layer-{layer.name}"></i>{layer.label}</li>
+    }
+    <li><i class="cursor"></i>"Reader's position"</li>
+    <li><i class="saved"></i>"Saved position"</li>
+    <li><i class="dashes"></i>"One reader's limit"</li>
+  </ul>
+}
