@@ -1,7 +1,7 @@
 .board {
   --lane-columns: 8.4rem 2.6rem 1fr 6rem;
   display: grid;
-  grid-template-columns: minmax(0, 1fr) 4rem 16.5rem;
+  grid-template-columns: minmax(0, 1fr) 4rem 17rem;
   gap: 0.3rem 0;
 }
 
@@ -11,6 +11,7 @@
 
 .board > :global(.lanes) { grid-column: 1; }
 header, footer { grid-column: 1 / -1; }
+header { display: flex; flex-wrap: wrap; align-items: center; gap: 0.4rem; margin-bottom: 0.4rem; }
 footer { margin-top: 0.4rem; }
 
 .headings {

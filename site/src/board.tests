@@ -21,3 +21,65 @@ test "a key floods its own partition until it's clicked again" {
   expect tab.texts(css(".inflow")) == ["40/s", "32/s", "44/s", "28/s", "160/s", "36/s"]
   expect tab.texts(css(".backlog")) == ["5,216", "0", "0", "0", "184", "0"]
 }
+
+test "a new reader takes one partition, which pauses for three seconds" {
+  tab = open_paused()
+  expect tab.texts(css(".load")) == ["188% load", "72% load", "80% load"]
+  tab.click("Add reader")
+  expect tab.texts(css(".who"))
+    == ["Reader 1 P0", "Reader 2 P1 P4", "Reader 3 P2 P5", "Reader 4 P3"]
+  expect tab.texts(css(".latest")) == [
+    "3:00 A rebalance moved P3 to reader 4, and paused 1 partition."
+      + " Dealing them all afresh would have moved 3.",
+  ]
+
+  // The wire runs from the middle of the fourth of six rows to that of the last of four.
+  expect tab.attribute(css(".wire.stalled"), "d") == "M0 583C60 583 40 875 100 875"
+  step(tab, 2)
+  expect tab.texts(css(".stall")) == ["Paused 1 s · reader 4 starts at #5,040"]
+  step(tab, 1)
+  expect tab.count(css(".stall")) == 0
+}
+
+test "a killed reader's partitions wait for the timeout, and start again from the last save" {
+  tab = open_paused()
+  step(tab, 4)
+  tab.click("Kill reader 2")
+  expect tab.has_text(css(".latest"), "The 288 messages that it read")
+  step(tab, 5)
+  expect tab.texts(css(".dead .load")) == ["Dead, times out in 1 s"]
+  expect tab.count(css(".stall", text: "Held by reader 2, which is dead")) == 2
+  step(tab, 1)
+
+  // It last saved at 3:00, when P1 had been sent 180 × 32 messages, and P4 180 × 40.
+  expect tab.texts(css(".stall"))
+    == ["Paused 3 s · reader 1 starts at #5,760", "Paused 3 s · reader 3 starts at #7,200"]
+}
+
+test "extra readers sit idle, and both buttons stop at their limits" {
+  tab = open_paused()
+  for _ in 0..7 { tab.click("Add reader") }
+  expect tab.is_disabled("Add reader") and tab.count(css(".reader.idle")) == 4
+  for _ in 0..2 { tab.click("Add partition") }
+  expect tab.is_disabled("Add partition") and tab.count(css(".reader.idle")) == 2
+  tab.click("Kill reader 1")
+  tab.click("Add reader")
+  expect tab.count(css(".reader")) == 10 and tab.count(css(".wire")) == 8
+}
+
+test "every reader can be stopped, and one brought back" {
+  tab = open_paused()
+  for id in 1..=3 { tab.click("Stop reader {id}") }
+  expect tab.is_visible("There are no readers.") and tab.count(css(".wire")) == 0
+  expect tab.count(css(".stall", text: "No reader")) == 6
+  tab.click("Add reader")
+  expect tab.texts(css(".who")) == ["Reader 4 P0 P1 P2 P3 P4 P5"]
+}
+
+test "a rewind puts ten seconds of each partition back" {
+  tab = open_paused()
+  tab.click("Rewind all")
+  tab.click("By 10 seconds")
+  expect tab.texts(css(".backlog")) == ["6,880", "320", "440", "280", "400", "360"]
+  expect tab.texts(css(".latest")) == ["3:00 A rewind put 3,400 messages back into the backlog."]
+}

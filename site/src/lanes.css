@@ -60,6 +60,21 @@ small { color: var(--muted-foreground); font-size: 0.75rem; }
 .track .cursor, .track .saved { position: absolute; top: 0; translate: -50%; }
 .track .cursor { bottom: 0; }
 
+.stall {
+  position: absolute;
+  inset: 0;
+  display: grid;
+  place-items: center;
+  background: repeating-linear-gradient(-45deg, #8883 0 5px, transparent 5px 11px);
+}
+.stall span {
+  padding: 0.1rem 0.6rem;
+  border-radius: 1rem;
+  background: var(--foreground);
+  color: var(--background);
+  font-size: 0.75rem;
+}
+
 .legend .cursor { height: 0.9rem; }
 .dashes { width: 1rem; border-top: 1px dashed; }
 

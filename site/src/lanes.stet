@@ -68,7 +68,19 @@ view Track(index: Size, lane: Partition, height: Int) {
     </svg>
     <span class="saved" style.left="{percent_along(lane, lane.saved, @retention)}%"></span>
     <span class="cursor" style.left="{percent_along(lane, lane.position, @retention)}%"></span>
+    if not session.current.is_being_read(index) {
+      <p class="stall"><span>{why_stalled(lane)}</span></p>
+    }
   </div>
+}
+
+fn why_stalled(lane: Partition) -> Text {
+  id = lane.reader else return "No reader"
+  if not session.current.living_readers().any(reader => reader.id == id) {
+    return "Held by reader {id}, which is dead"
+  }
+
+  "Paused {lane.pause_left} s · reader {id} starts at #{lane.position.with_commas()}"
 }
 
 fn percent_along(lane: Partition, position: Size, retention: Int) -> F64 {

@@ -40,8 +40,9 @@ pub fn rebalance(
     if not is_moving and not pauses_all { continue }
     if lane.reader is some(id) and able_to_save.has(id) { lane.save() }
     lane.hand_over(owner)
+    to = owner else continue
     report.paused += 1
-    if is_moving and owner is some(to) { report.moves.push(Move { partition: index, to }) }
+    if is_moving { report.moves.push(Move { partition: index, to }) }
   }
 
   report

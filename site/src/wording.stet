@@ -1,6 +1,43 @@
-// How the page writes numbers and names.
+// How the page writes numbers, names and the stream's log.
+import ./happening { Happening, Rebalance }
 
 // Writes 125 seconds as "2:05".
 pub fn clock(seconds: Int) -> Text { "{seconds / 60}:{(seconds % 60).zero_pad(2)}" }
 
 expect clock(125) == "2:05" and clock(0) == "0:00"
+
+pub fn partitions(indexes: [Size]) -> Text { indexes.map(index => "P{index}").join(" ") }
+
+pub fn messages(count: Int) -> Text {
+  if count == 1 { "1 message" } else { "{count.with_commas()} messages" }
+}
+
+pub fn describe(what: Happening) -> Text {
+  match what {
+    :joined(count) => "{count.with_noun("reader", "readers")} joined."
+    :stopped(reader) => "Reader {reader} saved its positions and left."
+    :killed(reader, 0) => "Reader {reader} was killed, with nothing unsaved."
+    :killed(reader, unsaved) => "Reader {reader} was killed. The {messages(unsaved)} that it read after its last save went back into the backlog."
+    :dropped(reader) => "Reader {reader} didn't answer, and was dropped from the group."
+    :rebalanced(rebalance) => describe_rebalance(rebalance)
+    :rewound(count) => "A rewind put {messages(count)} back into the backlog."
+    :grew(count) => "The stream grew to {count} partitions, so some keys have moved."
+  }
+}
+
+fn describe_rebalance(rebalance: Rebalance) -> Text {
+  moves = rebalance.moves.map(move => "P{move.partition} to reader {move.to}")
+  moved = match moves.size {
+    0 => "nothing"
+    1..=3 => moves.join(", ")
+    else => "{moves.size} partitions"
+  }
+
+  var text =
+    "A rebalance moved {moved}, and paused {rebalance.paused.with_noun("partition", "partitions")}."
+  if rebalance.moves_if_dealt > moves.size {
+    text.add(" Dealing them all afresh would have moved {rebalance.moves_if_dealt}.")
+  }
+
+  text
+}
