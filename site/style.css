@@ -13,7 +13,7 @@
   --font-figures: ui-monospace, "SF Mono", Menlo, Consolas, "DejaVu Sans Mono", monospace;
 }
 
-body { background: light-dark(#edf0f5, #0b0e13); font-variant-numeric: tabular-nums; }
+html, body { background: light-dark(#edf0f5, #0b0e13); font-variant-numeric: tabular-nums; }
 
 main {
   display: grid;
@@ -29,7 +29,13 @@ h1 .muted { font-size: inherit; font-weight: 400; }
 h2 { margin: 0; font-size: 1rem; }
 p { margin: 0; }
 
-.masthead { display: flex; flex-wrap: wrap; align-items: center; gap: 0.5rem; }
+.masthead {
+  --secondary: light-dark(#dde2ea, #232a35);
+  display: flex;
+  flex-wrap: wrap;
+  align-items: center;
+  gap: 0.5rem;
+}
 .masthead h1 { margin-right: auto; }
 
 .panel {

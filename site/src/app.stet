@@ -1,5 +1,6 @@
 import widgets/tooltips
 import ./board { Board }
+import ./summary { Summary }
 import ./transport { Transport }
 
 view Page() {
@@ -8,6 +9,7 @@ view Page() {
       <h1>"Message backlog " <span class="muted">"and rebalancing"</span></h1>
       <Transport/>
     </header>
+    <Summary/>
     <Board/>
     <tooltips.Tooltips/>
   </main>

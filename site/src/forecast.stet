@@ -45,6 +45,12 @@ pub fn Forecast.first_loss(self) -> Loss? {
   Loss { partition: try @losses_in.find(seconds), seconds }
 }
 
+// Whether a partition's countdown has run out, and it's still losing messages.
+pub fn Forecast.is_losing(self, stream: Stream, index: Size) -> Bool {
+  lane = stream.partitions[index]
+  @losses_in[index] == 1 and lane.lost > 0 and lane.first_unread == lane.oldest
+}
+
 pub fn Forecast.clears_in(self) -> Int? { @backlogs.find(0).map(index => index + 1) }
 
 // Where the stream would stand after `outlook_seconds`, if it had this many readers from now on.

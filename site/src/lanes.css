@@ -28,7 +28,15 @@
 
 .name, .standing { display: grid; line-height: 1.25; }
 .name { text-align: right; }
-.backlog { font-family: var(--font-figures); }
+.standing {
+  align-self: stretch;
+  align-content: center;
+  margin-left: -0.6rem;
+  padding-left: 0.6rem;
+  border-radius: 0 8px 8px 0;
+  background: var(--well);
+}
+.standing small { color: var(--destructive); font-weight: 600; }
 small { color: var(--muted-foreground); font-size: 0.75rem; }
 
 .track {
@@ -93,6 +101,6 @@ small { color: var(--muted-foreground); font-size: 0.75rem; }
   }
   .name { grid-area: name; text-align: left; }
   .keys { grid-area: keys; grid-template-columns: repeat(auto-fill, 4rem); }
-  .standing { grid-area: standing; text-align: right; }
+  .standing { grid-area: standing; background: none; text-align: right; }
   .track { grid-area: track; }
 }

@@ -4,6 +4,7 @@ import ./partition { Partition }
 import ./session
 import ./track { Layer }
 import ./traffic { Key }
+import ./wording
 
 pub view Lanes() {
   live height = track.full_height(session.current)
@@ -21,14 +22,23 @@ pub view Lanes() {
           <small class="inflow">"{session.current.inflow(index)}/s"</small>
         </div>
         <Track index={index} lane={lane} height={@height}/>
-        <div class="standing">
-          <strong class="backlog" class.muted={lane.backlog() == 0}>
-            {lane.backlog().with_commas()}
-          </strong>
-        </div>
+        <Standing index={index} lane={lane}/>
       </li>
     }
   </ol>
+}
+
+view Standing(index: Size, lane: Partition) {
+  <div class="standing">
+    <strong class="backlog" class.muted={lane.backlog() == 0}>
+      {lane.backlog().with_commas()}
+    </strong>
+    if session.outlook.losses_in[index] is some(seconds)
+        and not session.outlook.is_losing(session.current, index) {
+      <small>"loss in {wording.clock(seconds)}"</small>
+    }
+    if lane.lost > 0 { <small>"{lane.lost.with_commas()} lost"</small> }
+  </div>
 }
 
 view KeyChip(sender: Key) {

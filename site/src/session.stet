@@ -1,5 +1,7 @@
 // The page's state: the stream that's on show, and the clock that drives it.
+import ./advice
 import ./command { Command }
+import ./forecast { Forecast }
 import ./stream { Stream }
 
 pub table Speed | factor: Int {
@@ -12,10 +14,14 @@ pub var current = opening()
 pub var is_playing = true
 pub var speed = Speed.normal
 
+pub live outlook = Forecast(@current)
+pub live verdict = advice.advise(@current, @outlook.first_loss() is not none)
+
 fn opening() -> Stream {
   var opened = Stream(6)
   opened.add_readers(3)
   opened.run(120)
+  opened.clear_record()
   opened.traffic.flooded.add(:acme)
   opened.run(60)
   opened

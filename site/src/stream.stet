@@ -160,6 +160,12 @@ pub fn Stream.grow_to(edit self, partition_count: Size) {
   @regroup(new_partitions: partition_count - @partitions.size)
 }
 
+// Forgets the log and the pauses so far, such as those from starting up.
+pub fn Stream.clear_record(edit self) {
+  @log.clear()
+  @paused_seconds = 0
+}
+
 fn Stream.note(edit self, take what: Happening) { @log.push(Entry { second: @second, what }) }
 
 // Changes the group, and reassigns the partitions. Every reader has to answer a rebalance, so any

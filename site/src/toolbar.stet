@@ -13,6 +13,10 @@ pub view Toolbar() {
     if session.current.log.last() is some(entry) {
       <time>{wording.clock(entry.second)}</time>
       " {wording.describe(entry.what)}"
+    } else {
+      <span class="muted">
+        "Each bar is one second of messages. They drift to the right as they age."
+      </span>
     }
   </p>
   <menus.Menu>

@@ -1,0 +1,51 @@
+import test_tabs { BrowserTab, css, open_tab, role, wait }
+import ./helpers { open_paused, step }
+
+with test_tabs
+
+// The backlog, the lost and repeated messages, and the seconds paused.
+fn totals(tab: BrowserTab) -> List<Text> { tab.texts(css(".totals dd")) }
+
+test "the countdown reaches zero as the first messages are lost, and they're counted exactly" {
+  set_time_limit(120s)
+
+  // After 219 seconds of flood, 99 × 160 = 15,840 of it has expired and 219 × 72 = 15,768 is read.
+  tab = open_tab("/")
+  expect tab.texts(role(:timer)) == ["2:39"]
+  wait(158s)
+  expect tab.texts(role(:timer)) == ["0:01"] and totals(tab) == ["19,184", "0", "0", "0"]
+  expect tab.texts(css(".standing small")) == ["loss in 0:01"]
+  wait(1s)
+  expect tab.texts(role(:timer)) == ["0:00"] and totals(tab) == ["19,200", "72", "0", "0"]
+  expect tab.is_visible("Expiring unread now in P0")
+  wait(1s)
+  expect tab.texts(css(".standing small")) == ["160 lost"]
+}
+
+test "the advice for a flood is to split the key, however many readers are added" {
+  tab = open_paused()
+  for _ in 0..7 {
+    expect tab.texts(css(".verdict button")) == ["Split the key acme"]
+    tab.click("Add reader")
+  }
+
+  expect tab.has_text(css(".verdict p"), "P0 is sent 160 messages a second")
+  expect tab.has_text(css(".verdict p"), "can read 100. Of those sent, 144 are acme's.")
+  tab.click("Split the key acme")
+  expect tab.texts(role(:timer)) == ["Safe"] and tab.count(css(".verdict button")) == 0
+
+  // P0 is now sent 16 + 24 a second, so 5,280 go in 88 seconds.
+  expect tab.texts(css(".verdict p")) == [
+    "Most of the backlog is in P0, whose reader has 60 a second to spare for it."
+      + " The backlog will be gone in 1:28.",
+  ]
+}
+
+test "a crash shows up as advice to wait, then as a pause and as repeats" {
+  tab = open_paused()
+  step(tab, 4)
+  tab.click("Kill reader 2")
+  expect tab.is_visible("Reader 2 is dead, but the group doesn't know yet")
+  step(tab, 20)
+  expect totals(tab)[1..] == ["0", "288", "9"]
+}
