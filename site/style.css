@@ -30,7 +30,7 @@ h2 { margin: 0; font-size: 1rem; }
 p { margin: 0; }
 
 .masthead {
-  --secondary: light-dark(#dde2ea, #232a35);
+  --secondary: var(--accent);
   display: flex;
   flex-wrap: wrap;
   align-items: center;

@@ -2,6 +2,7 @@ import widgets/tooltips
 import ./board { Board }
 import ./summary { Summary }
 import ./transport { Transport }
+import ./tuning { Tuning }
 
 view Page() {
   <main>
@@ -11,6 +12,7 @@ view Page() {
     </header>
     <Summary/>
     <Board/>
+    <Tuning/>
     <tooltips.Tooltips/>
   </main>
 }
