@@ -45,6 +45,12 @@ p { margin: 0; }
   background: var(--card);
 }
 
+.workbench { display: grid; grid-template-columns: minmax(0, 1fr); gap: 0.75rem; }
+
+@media (min-width: 60rem) {
+  .workbench { grid-template-columns: minmax(0, 1fr) 22rem; }
+}
+
 .legend {
   display: flex;
   flex-wrap: wrap;

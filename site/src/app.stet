@@ -1,5 +1,6 @@
 import widgets/tooltips
 import ./board { Board }
+import ./details { Details }
 import ./summary { Summary }
 import ./transport { Transport }
 import ./tuning { Tuning }
@@ -12,7 +13,10 @@ view Page() {
     </header>
     <Summary/>
     <Board/>
-    <Tuning/>
+    <div class="workbench">
+      <Details/>
+      <Tuning/>
+    </div>
     <tooltips.Tooltips/>
   </main>
 }

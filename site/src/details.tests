@@ -1,0 +1,50 @@
+import test_tabs { BrowserTab, css }
+import ./helpers { open_paused, step }
+
+with test_tabs
+
+fn cells(tab: BrowserTab) -> List<Text> { tab.texts(css("tbody td")) }
+
+test "the flooded key tops the table, and is overloaded until it's split" {
+  tab = open_paused()
+  expect cells(tab)[..4] == ["acme overloaded", "P0", "144", "4,752"]
+  expect tab.count(css(".badge")) == 1
+  tab.click("Split acme")
+  expect cells(tab)[..4] == ["acme", "All", "144", "4,752"]
+}
+
+test "the positions account for every message" {
+  tab = open_paused()
+  tab.click("Positions")
+  tab.type("Messages are kept for", "30")
+  step(tab, 1)
+
+  // P0 was sent 120 × 40 and then 61 × 160, and had read 4,800 + 60 × 72 when it last saved.
+  expect cells(tab)[..7] == ["P0", "9,760", "9,120", "9,760", "14,560", "0", "568"]
+  expect tab.texts(css(".ledger")) == ["47,140 sent = 41,772 read + 4,800 still unread + 568 lost"]
+}
+
+test "one partition can be rewound to its oldest message" {
+  tab = open_paused()
+  tab.click("Positions")
+  for _ in 0..2 {
+    tab.click("Rewind P1")
+    tab.click("To the oldest message")
+    expect tab.texts(css(".backlog")) == ["5,280", "3,840", "0", "0", "0", "0"]
+  }
+}
+
+test "the log lists what happened, newest first" {
+  tab = open_paused()
+  tab.click("Log")
+  expect tab.is_visible("Nothing has happened to the readers yet. Add one, or kill one.")
+  tab.click("Kill reader 3")
+  step(tab, 1)
+  tab.click("Add reader")
+  expect tab.texts(css(".log li")) == [
+    "3:01 A rebalance moved P2 to reader 4, P5 to reader 4, and paused 2 partitions.",
+    "3:01 Reader 3 didn't answer, and was dropped from the group.",
+    "3:01 1 reader joined.",
+    "3:00 Reader 3 was killed, with nothing unsaved.",
+  ]
+}
