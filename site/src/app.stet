@@ -1,5 +1,6 @@
 import widgets/tooltips
 import ./board { Board }
+import ./charts { Charts }
 import ./details { Details }
 import ./summary { Summary }
 import ./transport { Transport }
@@ -13,6 +14,7 @@ view Page() {
     </header>
     <Summary/>
     <Board/>
+    <Charts/>
     <div class="workbench">
       <Details/>
       <Tuning/>

@@ -2,6 +2,7 @@
 import ./advice
 import ./command { Command }
 import ./forecast { Forecast }
+import ./recording { Recording }
 import ./stream { Stream }
 
 pub table Speed | factor: Int {
@@ -10,24 +11,26 @@ pub table Speed | factor: Int {
   fastest       | 10
 }
 
-pub var current = opening()
+pub var run_so_far = opening()
 pub var is_playing = true
 pub var speed = Speed.normal
 
+pub live current = @run_so_far.stream
 pub live outlook = Forecast(@current)
 pub live verdict = advice.advise(@current, @outlook.first_loss() is not none)
 
-fn opening() -> Stream {
-  var opened = Stream(6)
-  opened.add_readers(3)
-  opened.run(120)
-  opened.clear_record()
-  opened.traffic.flooded.add(:acme)
-  opened.run(60)
+fn opening() -> Recording {
+  var opened = Recording { stream: Stream(6) }
+  opened.stream.add_readers(3)
+  opened.stream.run(30)
+  for _ in 0..90 { opened.tick() }
+  opened.stream.clear_record()
+  opened.stream.traffic.flooded.add(:acme)
+  for _ in 0..60 { opened.tick() }
   opened
 }
 
-pub fn run(command: Command) { command.apply(edit @current) }
+pub fn run(command: Command) { command.apply(edit @run_so_far.stream) }
 
 pub fn toggle_playing() { @is_playing = not @is_playing }
 
@@ -35,10 +38,8 @@ pub fn set_speed(chosen: Speed) { @speed = chosen }
 
 pub fn step() {
   @is_playing = false
-  advance()
+  @run_so_far.tick()
 }
-
-fn advance() { @current.tick() }
 
 task keep_time {
   run while @is_playing
@@ -46,6 +47,6 @@ task keep_time {
 
   loop {
     await sleep(1s / @speed.factor)
-    advance()
+    @run_so_far.tick()
   }
 }

@@ -6,6 +6,11 @@ pub fn clock(seconds: Int) -> Text { "{seconds / 60}:{(seconds % 60).zero_pad(2)
 
 expect clock(125) == "2:05" and clock(0) == "0:00"
 
+// Writes 12,480 as "12.5k".
+pub fn rounded(count: Int) -> Text {
+  if count < 1000 { "{count}" } else { "{(F64(count) / 1000.0).to_fixed(1)}k" }
+}
+
 pub fn partitions(indexes: [Size]) -> Text { indexes.map(index => "P{index}").join(" ") }
 
 pub fn messages(count: Int) -> Text {

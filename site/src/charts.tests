@@ -1,0 +1,33 @@
+import test_tabs { css }
+import ./helpers { open_paused, step }
+
+expect axis_top(0) == 100 and axis_top(2000) == 3000 and axis_top(5280) == 10_000
+
+test "the chart of group sizes levels off once P0 has its own reader" with test_tabs {
+  tab = open_paused()
+
+  // One reader falls behind by 340 - 100 a second. Two fall behind by 140, and waste 3 × 28 in a
+  // pause. Three leave 88 of P0's, and more leave 60. Each starts from 5,280, and has 120 seconds.
+  amounts = tab.texts(css(".amount"))
+  expect amounts[..3] == ["34.1k", "22.2k", "15.8k"]
+  expect amounts[3..] == List.filled(7, "12.5k")
+  expect tab.texts(css(".outcomes small"))
+    == ["", "", "now", "", "", "", "1 idle", "2 idle", "3 idle", "4 idle"]
+  expect tab.attribute(css(".now .waiting"), "style") == "height: {15_840 * 85 / 34_080}%;"
+}
+
+test "the timeline joins the past to the forecast, and shades pauses and losses" with test_tabs {
+  tab = open_paused()
+  past = tab.attribute(css(".past"), "points") else ""
+  future = tab.attribute(css(".future"), "points") else ""
+  expect past.contains(" -60,0 -59,-88 ") and past.ends_with(" 0,-5280")
+  expect future.starts_with("0,-5280 1,-5368 ") and future.ends_with(" 120,-15840")
+  expect tab.texts(css(".top")) == ["20,000"]
+
+  tab.click("Add reader")
+  step(tab, 1)
+  tab.type("Messages are kept for", "30")
+  step(tab, 1)
+  expect tab.attribute(css("path.pauses"), "d") == "M-2 0V-10000h1V0zM-1 0V-10000h1V0z"
+  expect tab.attribute(css("path.losses"), "d") == "M-1 0V-10000h1V0z"
+}
