@@ -5,7 +5,7 @@ import ./partition { Partition, ReaderId }
 import ./reading
 import ./rebalancing { new_readers_start_from_saved }
 import ./settings { Settings }
-import ./traffic { Traffic }
+import ./traffic { Batch, Traffic }
 
 pub const max_partitions = 8
 pub const max_readers = 10
@@ -74,16 +74,19 @@ pub fn Stream.backlog(self) -> Int { @partitions.sum(lane => lane.backlog()) }
 pub fn Stream.lost(self) -> Int { @partitions.sum(lane => lane.lost) }
 pub fn Stream.repeated(self) -> Int { @partitions.sum(lane => lane.repeated) }
 
-// Runs one second. Messages arrive, then they're read, and then the oldest expire.
-pub fn Stream.tick(edit self) {
+pub fn Stream.tick(edit self) { @run(1) }
+
+pub fn Stream.run(edit self, seconds: Size) {
+  arrivals = @indexes().map(index => @traffic.batch(index, @partitions.size))
+  for _ in 0..seconds { @run_one_second(arrivals) }
+}
+
+// Messages arrive, then they're read, and then the oldest expire.
+fn Stream.run_one_second(edit self, arrivals: [Batch]) {
   claim new_readers_start_from_saved(old @partitions, @partitions)
 
   @second += 1
-  partition_count = @partitions.size
-  for index in 0..partition_count {
-    @partitions[index].append(@traffic.batch(index, partition_count))
-  }
-
+  for index, batch in arrivals { @partitions[index].append(batch) }
   if not @indexes().all(index => @is_being_read(index)) { @paused_seconds += 1 }
   is_time_to_save = @second % @settings.save_interval == 0
   for reader in @readers {
@@ -98,10 +101,6 @@ pub fn Stream.tick(edit self) {
   }
 
   if @readers.any(reader => reader.times_out_at == @second) { @regroup() }
-}
-
-pub fn Stream.run(edit self, seconds: Size) {
-  for _ in 0..seconds { @tick() }
 }
 
 // Adds readers, as many as there's room for, in one rebalance.

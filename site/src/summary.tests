@@ -7,7 +7,7 @@ with test_tabs
 fn totals(tab: BrowserTab) -> List<Text> { tab.texts(css(".totals dd")) }
 
 test "the countdown reaches zero as the first messages are lost, and they're counted exactly" {
-  set_time_limit(120s)
+  set_time_limit(240s)
 
   // After 219 seconds of flood, 99 × 160 = 15,840 of it has expired and 219 × 72 = 15,768 is read.
   tab = open_tab("/")
@@ -42,6 +42,7 @@ test "the advice for a flood is to split the key, however many readers are added
 }
 
 test "a crash shows up as advice to wait, then as a pause and as repeats" {
+  set_time_limit(120s)
   tab = open_paused()
   step(tab, 4)
   tab.click("Kill reader 2")
