@@ -2,6 +2,7 @@ import widgets/tooltips
 import ./board { Board }
 import ./charts { Charts }
 import ./details { Details }
+import ./guide { Guide, LessonTabs }
 import ./summary { Summary }
 import ./transport { Transport }
 import ./tuning { Tuning }
@@ -10,8 +11,10 @@ view Page() {
   <main>
     <header class="masthead">
       <h1>"Message backlog " <span class="muted">"and rebalancing"</span></h1>
+      <LessonTabs/>
       <Transport/>
     </header>
+    <Guide/>
     <Summary/>
     <Board/>
     <Charts/>

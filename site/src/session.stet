@@ -1,9 +1,8 @@
-// The page's state: the stream that's on show, and the clock that drives it.
+// The page's state: the lesson, the stream that's on show, and the clock that drives it.
 import ./advice
 import ./command { Command }
 import ./forecast { Forecast }
-import ./recording { Recording }
-import ./stream { Stream }
+import ./lesson { Lesson }
 
 pub table Speed | factor: Int {
   normal        | 1
@@ -11,30 +10,34 @@ pub table Speed | factor: Int {
   fastest       | 10
 }
 
-pub var run_so_far = opening()
+pub var chosen = Lesson.hot_key
+pub var step_index: Size? = 0
+pub var run_so_far = Lesson.hot_key.opening()
 pub var is_playing = true
 pub var speed = Speed.normal
 
 pub live current = @run_so_far.stream
+pub live lesson_step = @step_index.map(index => @chosen.steps()[index])
 pub live outlook = Forecast(@current)
 pub live verdict = advice.advise(@current, @outlook.first_loss() is not none)
 
-fn opening() -> Recording {
-  var opened = Recording { stream: Stream(6) }
-  opened.stream.add_readers(3)
-  opened.stream.run(30)
-  for _ in 0..90 { opened.tick() }
-  opened.stream.clear_record()
-  opened.stream.traffic.flooded.add(:acme)
-  for _ in 0..60 { opened.tick() }
-  opened
+pub fn open(next: Lesson) {
+  @chosen = next
+  @step_index = 0
+  @run_so_far = next.opening()
 }
 
-pub fn run(command: Command) { command.apply(edit @run_so_far.stream) }
+// A lesson's words are only true of its own script, so any other command leaves it.
+pub fn run(command: Command) {
+  command.apply(edit @run_so_far.stream)
+  if @chosen == :free_play { return }
+  is_scripted = @lesson_step?.next == command
+  @step_index = if is_scripted and @step_index is some(index) { index + 1 } else { none }
+}
 
 pub fn toggle_playing() { @is_playing = not @is_playing }
 
-pub fn set_speed(chosen: Speed) { @speed = chosen }
+pub fn set_speed(next: Speed) { @speed = next }
 
 pub fn step() {
   @is_playing = false
