@@ -13,16 +13,14 @@ fn go_on(tab: BrowserTab) { tab.click(css(".guide .primary")) }
 
 fn verdict(tab: BrowserTab) -> Text { tab.texts(css(".verdict h2, .verdict button")).join(" | ") }
 
-test "hot key: the first readers buy time, the next buy none, and splitting is safe" {
+test "hot key: readers only buy time, and splitting is safe" {
   tab = open_lesson("Hot key")
   go_on(tab)
 
   // 4,320 of the flood is read so far, and 160 (t - 60) first exceeds 4,320 + 100 t at 233.
-  expect tab.texts(role(:timer)) == ["3:53"]
-  go_on(tab)
   expect tab.texts(role(:timer)) == ["3:53"] and tab.count(css(".reader.idle")) == 2
   go_on(tab)
-  expect tab.texts(role(:timer)) == ["Safe"] and tab.is_visible("4 of 4")
+  expect tab.texts(role(:timer)) == ["Safe"] and tab.is_visible("3 of 3")
 }
 
 test "too few readers: adding them is advised, and works" {
@@ -58,14 +56,15 @@ test "crash: only the killed reader's work is repeated" {
   expect tab.texts(css(".totals dd"))[2] == "{8 * (32 + 36)}"
 }
 
-test "rewind: a faster reader shortens the replay, and another reader doesn't" {
+test "rewind: a faster reader shortens the replay, while another sits idle" {
   tab = open_lesson("Rewind")
 
   // 93 × 44 = 4,092 wait after the pause. They go at 56 a second, or at 206.
-  for clears_in in ["1:17", "1:17", "0:23"] {
+  for clears_in in ["1:17", "0:23"] {
     go_on(tab)
     expect verdict(tab) == "P2 already has its own reader. Another can't help it"
     expect tab.has_text(css(".verdict p"), "gone in {clears_in}.")
+      and tab.count(css(".reader.idle")) == 1
   }
 }
 
@@ -75,7 +74,7 @@ test "doing something else leaves the script, and starting over returns to it" {
   step(tab, 1)
   expect tab.has_text(css(".guide p"), "left the script") and tab.count(css(".guide .primary")) == 0
   tab.click("Start over")
-  expect tab.is_visible("1 of 4") and tab.texts(css(".totals dd")) == ["5,280", "0", "0", "0"]
+  expect tab.is_visible("1 of 3") and tab.texts(css(".totals dd")) == ["5,280", "0", "0", "0"]
 }
 
 test "a lesson with fewer partitions can be opened while the others are on show" {

@@ -8,7 +8,7 @@ pub table Lesson | title: Str           | partitions: PartitionCount | readers: 
   few_readers    | "Too few readers"    | 6                          | 3
   few_partitions | "Too few partitions" | 3                          | 3
   crash          | "Crash"              | 6                          | 4
-  rewind         | "Rewind"             | 6                          | 6
+  rewind         | "Rewind"             | 6                          | 7
   free_play      | "Free play"          | 6                          | 3
 }
 
@@ -56,15 +56,11 @@ pub fn Lesson.steps(self) -> List<Step> {
 
 const hot_key_steps: List<Step> = [
   Step {
-    words: "One customer, acme, is flooding the stream. The obvious fix is to double the readers.",
-    next: :add_readers(3),
+    words: "One customer, acme, is flooding the stream. Most people would throw readers at it. See how far that gets.",
+    next: :add_readers(5),
   },
   Step {
-    words: "P0 now has a reader to itself, and still falls behind. Would even more readers do it?",
-    next: :add_readers(2),
-  },
-  Step {
-    words: "No. They sit idle, because a partition never has two readers. The messages have to be spread out instead.",
+    words: "Giving P0 its own reader bought a little time. But a partition never has two, so it falls behind while others sit idle.",
     next: :split(:acme, true),
   },
   Step {
@@ -84,7 +80,7 @@ const few_readers_steps: List<Step> = [
 
 const few_partitions_steps: List<Step> = [
   Step {
-    words: "Every key is busier, and there are only three partitions. Try doubling the readers.",
+    words: "Every key is busier, and there are only three partitions. See how far doubling the readers gets.",
     next: :add_readers(3),
   },
   Step {
@@ -98,7 +94,7 @@ const few_partitions_steps: List<Step> = [
 
 const crash_steps: List<Step> = [
   Step {
-    words: "Readers save every 30 seconds. What lies between a black line and its green mark is read, but not saved.",
+    words: "Readers save every 30 seconds. What lies to the left of a green mark has been read, but not saved.",
     next: :kill(2),
   },
   Step {
@@ -118,11 +114,7 @@ const rewind_steps: List<Step> = [
     next: :rewind(90, 2),
   },
   Step {
-    words: "New messages queue behind the repeats, because a partition is read in order. Can another reader help?",
-    next: :add_readers(1),
-  },
-  Step {
-    words: "No, since P2 already has its own. A faster reader can.",
+    words: "New messages queue behind the repeats. Reader 7 is idle and can't help, but a faster reader can.",
     next: :set_read_rate(250),
   },
   Step { words: "A replay goes only as fast as its one reader, however many others there are." },

@@ -6,10 +6,16 @@
   min-height: 8.75rem;
 }
 
-.countdown { display: grid; align-content: space-between; color: var(--success); }
+.countdown {
+  display: grid;
+  align-content: space-between;
+  border-color: currentColor;
+  background: var(--success-soft);
+  color: var(--success);
+}
 .countdown h2, .countdown p { color: inherit; font-size: 0.82rem; }
 .countdown strong { font-size: 3.8rem; line-height: 1; letter-spacing: -0.03em; }
-.countdown { border-color: currentColor; background: var(--success-soft); }
+.countdown.lingering { background: var(--warning-soft); color: var(--warning); }
 .countdown.at-risk { background: var(--destructive-soft); color: var(--destructive); }
 .countdown.losing { border-color: transparent; background: #c01f2e; color: white; }
 

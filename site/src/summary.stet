@@ -14,11 +14,13 @@ pub view Summary() {
 
 view Countdown() {
   live loss = session.outlook.first_loss()
+  live is_lingering = @loss is none and session.outlook.backlogs.last() != 0
   live losing =
     session.current.indexes().filter(index => session.outlook.is_losing(session.current, index))
 
   <section
     class="panel countdown"
+    class.lingering={@is_lingering}
     class.at-risk={@loss is not none}
     class.losing={not @losing.is_empty()}
   >
@@ -29,9 +31,12 @@ view Countdown() {
     } else if @loss is some(loss) {
       <strong role="timer">{wording.clock(loss.seconds)}</strong>
       <p>"First in P{loss.partition}, if nothing changes"</p>
+    } else if @is_lingering {
+      <strong role="timer">"{wording.clock(horizon_seconds)}+"</strong>
+      <p>"The backlog won't clear by then"</p>
     } else {
       <strong role="timer">"Safe"</strong>
-      <p>"For at least {horizon_seconds / 60} minutes"</p>
+      <p>"As long as nothing changes"</p>
     }
   </section>
 }

@@ -50,3 +50,13 @@ test "a crash shows up as advice to wait, then as a pause and as repeats" {
   step(tab, 20)
   expect totals(tab)[1..] == ["0", "288", "9"]
 }
+
+test "a backlog that grows too slowly for the countdown isn't called safe" {
+  tab = open_paused()
+
+  // Reader 1 is sent 188 a second.
+  tab.type("A reader reads", "180")
+  expect tab.texts(role(:timer)) == ["15:00+"]
+  tab.type("A reader reads", "200")
+  expect tab.texts(role(:timer)) == ["Safe"]
+}
