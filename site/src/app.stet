@@ -3,16 +3,18 @@ import ./board { Board }
 import ./charts { Charts }
 import ./details { Details }
 import ./guide { Guide, LessonTabs }
+import ./help { Help }
 import ./summary { Summary }
 import ./transport { Transport }
 import ./tuning { Tuning }
 
 view Page() {
-  <main>
+  <main on.keydown={help.press(event)}>
     <header class="masthead">
       <h1>"Message backlog " <span class="muted">"and rebalancing"</span></h1>
       <LessonTabs/>
       <Transport/>
+      <Help/>
     </header>
     <Guide/>
     <Summary/>

@@ -16,3 +16,16 @@ test "the clock runs, speeds up, pauses and steps" {
   wait(5s)
   expect tab.texts(css(".elapsed")) == ["3:07"]
 }
+
+test "a presenter can drive it from the keyboard" {
+  tab = open_tab("/")
+  for key in ["p", "n", "a", "s"] { tab.press(key) }
+  wait(2s)
+  expect tab.texts(css(".elapsed")) == ["3:01"] and tab.count(css(".reader")) == 3 + 5 + 1
+  tab.press("shift+r")
+  expect tab.count(css(".reader")) == 3
+  tab.press("?")
+  expect tab.is_visible(css(".glossary"))
+  tab.click("Close")
+  expect not tab.is_visible(css(".glossary"))
+}

@@ -1,0 +1,69 @@
+// The keyboard's shortcuts, and a dialog that explains the page's words.
+import icons { Icon }
+import widgets/dialog
+import widgets/shortcuts
+import ./partition { pause_seconds }
+import ./session
+import ./stream { timeout_seconds }
+
+type Shortcut = play | step | go_on | add_reader | start_over | help
+
+const commands: List<shortcuts.Command<Shortcut>> = [
+  shortcuts.Command { id: Shortcut.play, label: "Play or pause", keys: "p" },
+  shortcuts.Command { id: Shortcut.step, label: "Step one second", keys: "s" },
+  shortcuts.Command { id: Shortcut.go_on, label: "Take the lesson's next step", keys: "n" },
+  shortcuts.Command { id: Shortcut.add_reader, label: "Add a reader", keys: "a" },
+  shortcuts.Command { id: Shortcut.start_over, label: "Start the lesson over", keys: "shift+r" },
+  shortcuts.Command { id: Shortcut.help, label: "Show this help", keys: "?" },
+]
+
+var listener = shortcuts.Listener()
+var is_open = false
+
+pub fn press(event: KeyEvent) {
+  shortcut = @listener.press(event, commands) else return
+  match shortcut {
+    :play => session.toggle_playing()
+    :step => session.step()
+    :go_on => if session.lesson_step?.next is some(command) { session.run(command) }
+    :add_reader => session.run(:add_readers(1))
+    :start_over => session.open(session.chosen)
+    :help => @is_open = true
+  }
+}
+
+pub view Help() {
+  <button class="icon" aria-label="Help" data-tip="How it works" on.click={@is_open = true}>
+    <Icon name={icons.book_open}/>
+  </button>
+  if @is_open {
+    <dialog.Dialog class="help" aria-label="How it works" on.close={@is_open = false}>
+      <header>
+        <h2>"How it works"</h2>
+        <button on.click={@is_open = false}>"Close"</button>
+      </header>
+      <Glossary/>
+      <shortcuts.Sheet commands={commands}/>
+    </dialog.Dialog>
+  }
+}
+
+view Glossary() {
+  <dl class="glossary">
+    <dt>"Key"</dt>
+    <dd>"Says whose message it is. A key's messages all go to one partition, unless it's split."</dd>
+    <dt>"Partition"</dt>
+    <dd>"An ordered lane of messages. To keep the order, it has one reader at a time."</dd>
+    <dt>"Saved position"</dt>
+    <dd>"Where a partition's next reader starts. What was read after it is read again."</dd>
+    <dt>"Rebalance"</dt>
+    <dd>
+      "Evens out the partitions when a reader comes or goes. One that moves pauses for "
+      "{pause_seconds} seconds. A killed reader is dropped after {timeout_seconds} seconds, or at the next rebalance."
+    </dd>
+    <dt>"Backlog"</dt>
+    <dd>"The messages that the readers have ahead of them, including repeats."</dd>
+    <dt>"Lost"</dt>
+    <dd>"Every message expires in time. It's lost if nobody had ever read it."</dd>
+  </dl>
+}
