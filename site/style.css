@@ -36,7 +36,8 @@ p { margin: 0; }
   align-items: center;
   gap: 0.5rem;
 }
-.masthead h1, .masthead [role="tablist"] { max-width: 100%; margin-right: auto; }
+.masthead h1 { margin-right: auto; }
+.masthead [role="tablist"] { flex-wrap: wrap; row-gap: 0; margin-right: auto; }
 
 .panel {
   padding: 0.8rem 1rem;

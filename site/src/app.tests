@@ -29,3 +29,19 @@ test "a presenter can drive it from the keyboard" {
   tab.click("Close")
   expect not tab.is_visible(css(".glossary"))
 }
+
+test "the page fits a phone and a tablet" {
+  set_time_limit(120s)
+  tab = open_tab("/")
+  for width in [360, 800] {
+    tab.resize(width, 800)
+    expect not tab.overflows_horizontally(css("html"))
+  }
+}
+
+test "random use never breaks the page" {
+  set_time_limit(240s)
+  tab = open_tab("/")
+  tab.click("Pause")
+  tab.run_random_steps(60)
+}

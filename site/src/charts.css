@@ -40,5 +40,9 @@ small { color: var(--muted-foreground); font-size: 0.7rem; white-space: nowrap; 
 polyline { fill: none; stroke: var(--waiting); stroke-width: 2; vector-effect: non-scaling-stroke; }
 .future { stroke-dasharray: 5 4; }
 
+@media (max-width: 40rem) {
+  .amount, .outcomes small { font-size: 0.6rem; }
+}
+
 .times { display: flex; justify-content: space-between; }
 .times small { width: 2rem; text-align: center; }

@@ -51,7 +51,9 @@ pub view Help() {
 view Glossary() {
   <dl class="glossary">
     <dt>"Key"</dt>
-    <dd>"Says whose message it is. A key's messages all go to one partition, unless it's split."</dd>
+    <dd>
+      "Says whose message it is. A key's messages all go to one partition, unless it's split."
+    </dd>
     <dt>"Partition"</dt>
     <dd>"An ordered lane of messages. To keep the order, it has one reader at a time."</dd>
     <dt>"Saved position"</dt>

@@ -23,10 +23,10 @@ fn row_for(stream: Stream, sender: Key) -> KeyRow {
 pub view KeyTable() {
   live rows = Key.all.map(sender => row_for(session.current, sender))
   live columns = [
-    column("sender", "Key", width: 190),
+    column("sender", "Key", width: 150),
     column("partition", "Partition"),
-    column("rate", "Sent a second"),
-    column("backlog", "In the backlog"),
+    column("rate", "Sent/s"),
+    column("backlog", "Backlog"),
     column("split", "Split", has_data: false),
   ]
   live table = data_table.table(@rows, row => row.sender.name, @columns, default_sort: "-backlog")

@@ -31,6 +31,7 @@ pub fn describe(what: Happening) -> Text {
 }
 
 fn describe_rebalance(rebalance: Rebalance) -> Text {
+  if rebalance.paused == 0 { return "A rebalance gave nobody a new partition." }
   moves = rebalance.moves.map(move => "P{move.partition} to reader {move.to}")
   moved = match moves.size {
     0 => "nothing"
