@@ -41,6 +41,8 @@ pub fn Partition.backlog(self) -> Size { @end - @position }
 pub fn Partition.unread(self) -> Size { @end - @first_unread }
 
 pub fn Partition.append(edit self, take batch: Batch) {
+  claim @unread() == old @unread() + batch.size and @lost == old @lost
+
   @end += batch.size
   @batches.insert(0, batch)
 }
@@ -51,7 +53,7 @@ pub fn Partition.consume(edit self, reader: ReaderId, limit: Size) {
   claim if not is_allowed { identical(self, old self) }
   claim if is_allowed { @position == min(old @position + limit, @end) }
   claim @repeated - old @repeated == min(@position, old @first_unread) - old @position
-  claim @lost == old @lost
+  claim @first_unread == max(old @first_unread, @position) and @lost == old @lost
 
   if @reader != reader or @pause_left > 0 { return }
   count = min(limit, @backlog())

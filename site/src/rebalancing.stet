@@ -23,6 +23,13 @@ pub fn rebalance(
 ) -> Rebalance {
   claim partitions.size == old partitions.size
   claim new_readers_start_from_saved(old partitions, partitions)
+
+  // Nobody saves on a dead reader's behalf.
+  claim every index in 0..partitions.size {
+    was = (old partitions)[index]
+    (was.reader is some(id) and able_to_save.has(id)) or partitions[index].saved == was.saved
+  }
+
   claim every lane in partitions {
     if lane.reader is some(id) { members.has(id) } else { members.is_empty() }
   }

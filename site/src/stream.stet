@@ -124,10 +124,13 @@ pub fn Stream.stop(edit self, id: ReaderId) {
 
 // Crashes a reader. It saves nothing and tells nobody.
 pub fn Stream.kill(edit self, id: ReaderId) {
+  spec was_alive = old @readers.any(reader => reader.id == id and reader.is_alive())
   claim @partitions.size == old @partitions.size
   claim every index in 0..@partitions.size {
     (before, after) = ((old @partitions)[index], @partitions[index])
-    after.reader == before.reader and after.saved == before.saved
+    after.reader == before.reader
+      and after.saved == before.saved
+      and (not was_alive or before.reader != id or after.position == max(after.saved, after.oldest))
   }
 
   at = @readers.find_where(reader => reader.id == id and reader.is_alive()) else return
