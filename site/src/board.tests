@@ -83,3 +83,19 @@ test "a rewind puts ten seconds of each partition back" {
   expect tab.texts(css(".backlog")) == ["6,880", "320", "440", "280", "400", "360"]
   expect tab.texts(css(".latest")) == ["3:00 A rewind put 3,400 messages back into the backlog."]
 }
+
+test "a lane draws its saved position, and each kind of message in its own color" {
+  tab = open_paused()
+  expect tab.texts(css(".full .who")) == ["Reader 1 P0 P3"]
+  step(tab, 3)
+  expect tab.attribute(css(".lane:last-child .saved"), "style") == "left: 2.5%;"
+  tab.click("Kill reader 3")
+  tab.click("Flood lumen")
+  step(tab, 1)
+
+  // P5's newest bar has 26 from fjord and 130 from lumen. The three before it weren't saved.
+  expect tab.attribute(css(".lane:last-child .layer-waiting"), "d") == "M0 0V-26h.75V0z"
+  expect tab.attribute(css(".lane:last-child .layer-flood"), "d") == "M0 -26V-156h.75V-26z"
+  expect tab.attribute(css(".lane:last-child .layer-repeat"), "d")
+    == "M1 0V-36h.75V0zM2 0V-36h.75V0zM3 0V-36h.75V0z"
+}

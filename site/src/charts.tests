@@ -31,3 +31,12 @@ test "the timeline joins the past to the forecast, and shades pauses and losses"
   expect tab.attribute(css("path.pauses"), "d") == "M-2 0V-10000h1V0zM-1 0V-10000h1V0z"
   expect tab.attribute(css("path.losses"), "d") == "M-1 0V-10000h1V0z"
 }
+
+test "the chart of group sizes tells what's lost from what's waiting" with test_tabs {
+  tab = open_paused()
+  tab.type("Messages are kept for", "30")
+
+  // Only 30 × 160 of the 15,840 would still be there.
+  expect tab.attribute(css(".now .column"), "title") == "4,800 waiting, 11,040 lost"
+  expect tab.attribute(css(".now .lost"), "style") == "height: {11_040 * 85 / 34_080}%;"
+}
