@@ -1,5 +1,5 @@
 // Everything that can be done to a stream, as values that a button, a lesson or advice can hold.
-import ./partition { ReaderId }
+import ./partition { ReaderId, have_same_messages }
 import ./settings { ReadRate, Retention, SaveInterval }
 import ./stream { Stream }
 import ./traffic { FloodRate, Key, Level }
@@ -20,6 +20,12 @@ pub type Command =
   | set_pauses_all(Bool)
 
 pub fn Command.apply(self, edit stream: Stream) {
+  // No command changes the count of lost messages. Only time does.
+  claim have_same_messages(old stream.partitions, stream.partitions)
+  claim stream.lost() == old stream.lost() by {
+    partition.same_messages_same_loss(old stream.partitions, stream.partitions)
+  }
+
   match self {
     :add_readers(count) => stream.add_readers(count)
     :stop(reader) => stream.stop(reader)

@@ -40,6 +40,29 @@ pub fn Partition.backlog(self) -> Size { @end - @position }
 
 pub fn Partition.unread(self) -> Size { @end - @first_unread }
 
+// No message has arrived, been read, expired or been lost since it was `before`.
+pub spec fn Partition.has_same_messages(self, before: Partition) -> Bool {
+  identical(@batches, before.batches)
+    and (@oldest, @first_unread, @end) == (before.oldest, before.first_unread, before.end)
+    and (@delivered, @repeated, @lost) == (before.delivered, before.repeated, before.lost)
+}
+
+// The same goes for every partition, and any that's new has never had a message.
+pub spec fn have_same_messages(before: [Partition], after: [Partition]) -> Bool {
+  before.size <= after.size and every index, lane in after {
+    if index < before.size { lane.has_same_messages(before[index]) } else { lane.end == 0 }
+  }
+}
+
+pub proof fn same_messages_same_loss(before: [Partition], after: [Partition]) {
+  require have_same_messages(before, after)
+  claim after.sum(lane => lane.lost) == before.sum(lane => lane.lost)
+
+  if after.size > 0 {
+    same_messages_same_loss(before[..min(before.size, after.size - 1)], after[..after.size - 1])
+  }
+}
+
 pub fn Partition.append(edit self, take batch: Batch) {
   claim @unread() == old @unread() + batch.size and @lost == old @lost
 

@@ -1,7 +1,7 @@
 // Hands partitions from one reader to the next.
 import ./assignment
 import ./happening { Move, Rebalance }
-import ./partition { Partition, ReaderId }
+import ./partition { Partition, ReaderId, have_same_messages }
 
 // Every partition that changed hands between two moments starts again from its saved position, or
 // from the oldest message if the saved one has expired.
@@ -22,6 +22,7 @@ pub fn rebalance(
   pauses_all: Bool,
 ) -> Rebalance {
   claim partitions.size == old partitions.size
+  claim have_same_messages(old partitions, partitions)
   claim new_readers_start_from_saved(old partitions, partitions)
 
   // Nobody saves on a dead reader's behalf.

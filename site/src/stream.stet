@@ -1,7 +1,7 @@
 // A stream and its group of readers, simulated a second at a time. Nothing here is random, so
 // running a copy ahead says exactly what will happen.
 import ./happening { Entry, Happening }
-import ./partition { Partition, ReaderId }
+import ./partition { Partition, ReaderId, have_same_messages }
 import ./reading
 import ./rebalancing { new_readers_start_from_saved }
 import ./settings { Settings }
@@ -44,6 +44,10 @@ pub type Stream {
     } else {
       @readers.is_empty()
     }
+  }
+  // Only the passing of time sends, reads or loses a message.
+  claim every method except [tick, run, run_one_second] {
+    @second == old @second and have_same_messages(old @partitions, @partitions)
   }
 
 pub fn Stream.new(
