@@ -13,6 +13,13 @@ pub spec fn new_readers_start_from_saved(before: [Partition], after: [Partition]
   }
 }
 
+// Both positions are judged by the partition as it `was`, so a handover can't move the saved one to
+// suit itself. The only save that's allowed is of the place that the last reader had reached.
+pub spec fn is_handed_over(was: Partition, now: Partition, could_save: Bool) -> Bool {
+  last_saved = if could_save { was.position } else { was.saved }
+  now.saved == last_saved and now.position == max(last_saved, was.oldest)
+}
+
 // Shares the partitions among `members`. A reader that's able to saves before it lets go of a
 // partition, so that nothing is repeated.
 pub fn rebalance(
@@ -25,10 +32,10 @@ pub fn rebalance(
   claim have_same_messages(old partitions, partitions)
   claim new_readers_start_from_saved(old partitions, partitions)
 
-  // Nobody saves on a dead reader's behalf.
-  claim every index in 0..partitions.size {
+  // A partition is either left alone or handed over, and nobody saves on a dead reader's behalf.
+  claim every index, now in partitions {
     was = (old partitions)[index]
-    (was.reader is some(id) and able_to_save.has(id)) or partitions[index].saved == was.saved
+    identical(now, was) or is_handed_over(was, now, was.reader is some(id) and able_to_save.has(id))
   }
 
   claim every lane in partitions {

@@ -3,7 +3,7 @@
 import ./happening { Entry, Happening }
 import ./partition { Partition, ReaderId, have_same_messages }
 import ./reading
-import ./rebalancing { new_readers_start_from_saved }
+import ./rebalancing { is_handed_over, new_readers_start_from_saved }
 import ./settings { Settings }
 import ./traffic { Batch, Traffic }
 
@@ -19,6 +19,10 @@ pub type PartitionCount = Int where 1 <= it <= max_partitions
 pub data Reader { key id: ReaderId, times_out_at: Size? = none }
 
 pub fn Reader.is_alive(self) -> Bool { @times_out_at is none }
+
+spec fn has_living_reader(lane: Partition, readers: [Reader]) -> Bool {
+  any reader in readers { lane.reader == reader.id and reader.times_out_at is none }
+}
 
 pub type Stream {
   pub traffic: Traffic,
@@ -107,9 +111,22 @@ fn Stream.run_one_second(edit self, arrivals: [Batch]) {
   if @readers.any(reader => reader.times_out_at == @second) { @regroup() }
 }
 
+// Each partition is untouched, or restarts from the last save: the one that a living reader makes
+// as it lets go, or else the one from `before`. A new partition starts from its first message.
+spec fn Stream.resumes_from_last_saves(self, before: Stream) -> Bool {
+  every index, now in @partitions {
+    if before.partitions.get(index) is some(was) {
+      identical(now, was) or is_handed_over(was, now, has_living_reader(was, before.readers))
+    } else {
+      now.saved == 0 and now.position == 0
+    }
+  }
+}
+
 // Adds readers, as many as there's room for, in one rebalance.
 pub fn Stream.add_readers(edit self, count: Size) {
   claim new_readers_start_from_saved(old @partitions, @partitions)
+  claim @resumes_from_last_saves(old self)
 
   joining = min(count, max_readers - @living_readers().size)
   if joining == 0 { return }
@@ -120,6 +137,7 @@ pub fn Stream.add_readers(edit self, count: Size) {
 // Shuts a reader down cleanly. It saves its positions and says that it's leaving.
 pub fn Stream.stop(edit self, id: ReaderId) {
   claim new_readers_start_from_saved(old @partitions, @partitions)
+  claim @resumes_from_last_saves(old self)
 
   if not @living_readers().any(reader => reader.id == id) { return }
   @note(:stopped(id))
@@ -160,6 +178,7 @@ pub fn Stream.rewind(edit self, seconds: Size, only: Size? = none) {
 // Adds partitions. New messages are routed afresh, and the old ones stay where they are.
 pub fn Stream.grow_to(edit self, partition_count: Size) {
   claim new_readers_start_from_saved(old @partitions, @partitions)
+  claim @resumes_from_last_saves(old self)
 
   if not @partitions.size < partition_count <= max_partitions { return }
   @note(:grew(partition_count))
@@ -185,6 +204,7 @@ fn Stream.regroup(
   require @living_readers().size + joining <= max_readers
   require @partitions.size + new_partitions <= max_partitions
   claim new_readers_start_from_saved(old @partitions, @partitions)
+  claim @resumes_from_last_saves(old self)
 
   for dead in @readers.filter(reader => not reader.is_alive()) { @note(:dropped(dead.id)) }
   able_to_save = @living_readers().map(reader => reader.id)
