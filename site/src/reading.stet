@@ -26,6 +26,12 @@ pub fn read_for_a_second(edit partitions: List<Partition>, reader: ReaderId, rat
 }
 
 pub fn save_positions(edit partitions: List<Partition>, reader: ReaderId) {
+  claim partitions.size == old partitions.size
+  claim every index, now in partitions {
+    was = (old partitions)[index]
+    now.saved == if was.reader == reader { was.position } else { was.saved }
+  }
+
   for edit lane in partitions {
     if lane.reader == reader { lane.save() }
   }

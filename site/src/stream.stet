@@ -24,6 +24,13 @@ spec fn has_living_reader(lane: Partition, readers: [Reader]) -> Bool {
   any reader in readers { lane.reader == reader.id and reader.times_out_at is none }
 }
 
+// A dead reader never comes back, and its timeout is never put off.
+spec fn the_dead_stay_dead(before: [Reader], after: [Reader]) -> Bool {
+  every was in before {
+    was.times_out_at is none or every now in after { now.id != was.id or now == was }
+  }
+}
+
 pub type Stream {
   pub traffic: Traffic,
   pub settings: Settings,
@@ -53,6 +60,7 @@ pub type Stream {
   claim every method except [tick, run, run_one_second] {
     @second == old @second and have_same_messages(old @partitions, @partitions)
   }
+  claim every method { the_dead_stay_dead(old @readers, @readers) }
 
 pub fn Stream.new(
   partition_count: PartitionCount,
@@ -86,12 +94,34 @@ pub fn Stream.tick(edit self) { @run(1) }
 
 pub fn Stream.run(edit self, seconds: Size) {
   arrivals = @indexes().map(index => @traffic.batch(index, @partitions.size))
-  for _ in 0..seconds { @run_one_second(arrivals) }
+  for _ in 0..seconds {
+    invariant every reader in @readers { (old @readers).has(reader) }
+
+    @run_one_second(arrivals)
+  }
 }
 
 // Messages arrive, then they're read, and then the oldest expire.
 fn Stream.run_one_second(edit self, arrivals: [Batch]) {
   claim new_readers_start_from_saved(old @partitions, @partitions)
+
+  // A dead reader neither reads nor saves, up to and including the second that it times out.
+  claim @partitions.size == old @partitions.size
+  claim every index, was in old @partitions {
+    now = @partitions[index]
+    if not has_living_reader(was, old @readers) {
+      (now.saved, now.delivered, now.repeated) == (was.saved, was.delivered, was.repeated)
+    }
+  }
+
+  // It's dropped when its time is up, and a living one never is.
+  claim every reader in old @readers {
+    if reader.is_alive() { @readers.has(reader) }
+  }
+
+  claim every reader in @readers {
+    (old @readers).has(reader) and reader.times_out_at != @second
+  }
 
   @second += 1
   for index, batch in arrivals { @partitions[index].append(batch) }
@@ -127,6 +157,9 @@ spec fn Stream.resumes_from_last_saves(self, before: Stream) -> Bool {
 pub fn Stream.add_readers(edit self, count: Size) {
   claim new_readers_start_from_saved(old @partitions, @partitions)
   claim @resumes_from_last_saves(old self)
+  claim if count > 0 and old @living_readers().size < max_readers {
+    @readers.size == min(old @living_readers().size + count, max_readers)
+  }
 
   joining = min(count, max_readers - @living_readers().size)
   if joining == 0 { return }
@@ -138,6 +171,7 @@ pub fn Stream.add_readers(edit self, count: Size) {
 pub fn Stream.stop(edit self, id: ReaderId) {
   claim new_readers_start_from_saved(old @partitions, @partitions)
   claim @resumes_from_last_saves(old self)
+  claim every reader in @readers { reader.id != id or not reader.is_alive() }
 
   if not @living_readers().any(reader => reader.id == id) { return }
   @note(:stopped(id))
@@ -147,6 +181,12 @@ pub fn Stream.stop(edit self, id: ReaderId) {
 // Crashes a reader. It saves nothing and tells nobody.
 pub fn Stream.kill(edit self, id: ReaderId) {
   spec was_alive = old @readers.any(reader => reader.id == id and reader.is_alive())
+  claim if was_alive {
+    any reader in @readers {
+      reader.id == id and reader.times_out_at == @second + timeout_seconds
+    }
+  }
+
   claim @partitions.size == old @partitions.size
   claim every index in 0..@partitions.size {
     (before, after) = ((old @partitions)[index], @partitions[index])
@@ -205,6 +245,14 @@ fn Stream.regroup(
   require @partitions.size + new_partitions <= max_partitions
   claim new_readers_start_from_saved(old @partitions, @partitions)
   claim @resumes_from_last_saves(old self)
+  claim @partitions.size == old @partitions.size + new_partitions
+  claim every reader in @readers {
+    reader.is_alive() and (joining > 0 or (old @readers).has(reader))
+  }
+
+  claim every reader in old @readers {
+    @readers.has(reader) == (reader.is_alive() and leaving != reader.id)
+  }
 
   for dead in @readers.filter(reader => not reader.is_alive()) { @note(:dropped(dead.id)) }
   able_to_save = @living_readers().map(reader => reader.id)
