@@ -40,6 +40,8 @@ pub fn Partition.backlog(self) -> Size { @end - @position }
 
 pub fn Partition.unread(self) -> Size { @end - @first_unread }
 
+pub spec fn Partition.reads(self) -> Int { @delivered + @repeated }
+
 // No message has arrived, been read, expired or been lost since it was `before`.
 pub spec fn Partition.has_same_messages(self, before: Partition) -> Bool {
   identical(@batches, before.batches)
@@ -61,6 +63,39 @@ pub proof fn same_messages_same_loss(before: [Partition], after: [Partition]) {
   if after.size > 0 {
     same_messages_same_loss(before[..min(before.size, after.size - 1)], after[..after.size - 1])
   }
+}
+
+// A second has gone by, in which `arrival` came. Just the batches of the last `retention` seconds
+// are left, and what's newly lost is each dropped message that still hadn't been read.
+pub spec fn Partition.is_a_second_older(
+  self,
+  before: Partition,
+  arrival: Batch,
+  retention: Size,
+) -> Bool {
+  never_read_from = before.first_unread + (@delivered - before.delivered)
+  @batches == ([arrival] + before.batches)[..min(retention, before.batches.size + 1)]
+    and @end == before.end + arrival.size
+    and @lost - before.lost == range_list(before.oldest, @oldest).count(n => n >= never_read_from)
+}
+
+pub spec fn Partition.is_after_arrival(self, before: Partition, batch: Batch) -> Bool {
+  @batches == [batch] + before.batches
+    and @end == before.end + batch.size
+    and (@reader, @pause_left, @saved) == (before.reader, before.pause_left, before.saved)
+    and (@oldest, @position, @first_unread) == (before.oldest, before.position, before.first_unread)
+    and (@delivered, @repeated, @lost) == (before.delivered, before.repeated, before.lost)
+}
+
+pub spec fn Partition.is_after_aging(self, before: Partition, retention: Size) -> Bool {
+  @batches == before.batches[..min(retention, before.batches.size)]
+    and @lost - before.lost
+      == range_list(before.oldest, @oldest).count(n => n >= before.first_unread)
+    and (@position, @first_unread)
+      == (max(before.position, @oldest), max(before.first_unread, @oldest))
+    and @pause_left == max(before.pause_left - 1, 0)
+    and (@reader, @saved, @end) == (before.reader, before.saved, before.end)
+    and (@delivered, @repeated) == (before.delivered, before.repeated)
 }
 
 pub fn Partition.append(edit self, take batch: Batch) {

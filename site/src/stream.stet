@@ -57,7 +57,7 @@ pub type Stream {
     }
   }
   // Only the passing of time sends, reads or loses a message.
-  claim every method except [tick, run, run_one_second] {
+  claim every method except [tick, run, run_one_second, let_readers_read] {
     @second == old @second and have_same_messages(old @partitions, @partitions)
   }
   claim every method { the_dead_stay_dead(old @readers, @readers) }
@@ -90,10 +90,21 @@ pub fn Stream.backlog(self) -> Int { @partitions.sum(lane => lane.backlog()) }
 pub fn Stream.lost(self) -> Int { @partitions.sum(lane => lane.lost) }
 pub fn Stream.repeated(self) -> Int { @partitions.sum(lane => lane.repeated) }
 
-pub fn Stream.tick(edit self) { @run(1) }
+pub fn Stream.tick(edit self) {
+  claim @second == old @second + 1 and @partitions.size == old @partitions.size
+  claim every index, now in @partitions {
+    arrival = (old @traffic).batch(index, @partitions.size)
+    now.is_a_second_older((old @partitions)[index], arrival, old @settings.retention)
+  }
 
+  @run_one_second(@traffic.batches(@partitions.size))
+}
+
+// This is the same as ticking, but only works out the arrivals once.
 pub fn Stream.run(edit self, seconds: Size) {
-  arrivals = @indexes().map(index => @traffic.batch(index, @partitions.size))
+  claim @second == old @second + seconds
+
+  arrivals = @traffic.batches(@partitions.size)
   for _ in 0..seconds {
     invariant every reader in @readers { (old @readers).has(reader) }
 
@@ -103,10 +114,14 @@ pub fn Stream.run(edit self, seconds: Size) {
 
 // Messages arrive, then they're read, and then the oldest expire.
 fn Stream.run_one_second(edit self, arrivals: [Batch]) {
+  proved require arrivals.size == @partitions.size
+  claim @second == old @second + 1 and @partitions.size == old @partitions.size
   claim new_readers_start_from_saved(old @partitions, @partitions)
+  claim every index, now in @partitions {
+    now.is_a_second_older((old @partitions)[index], arrivals[index], old @settings.retention)
+  }
 
   // A dead reader neither reads nor saves, up to and including the second that it times out.
-  claim @partitions.size == old @partitions.size
   claim every index, was in old @partitions {
     now = @partitions[index]
     if not has_living_reader(was, old @readers) {
@@ -124,21 +139,47 @@ fn Stream.run_one_second(edit self, arrivals: [Batch]) {
   }
 
   @second += 1
-  for index, batch in arrivals { @partitions[index].append(batch) }
+  append_all(edit @partitions, arrivals)
   if not @indexes().all(index => @is_being_read(index)) { @paused_seconds += 1 }
+  @let_readers_read()
+  age_all(edit @partitions, @settings.retention)
+  if @readers.any(reader => reader.times_out_at == @second) { @regroup() }
+}
+
+fn append_all(edit partitions: List<Partition>, arrivals: [Batch]) {
+  proved require arrivals.size == partitions.size
+  claim partitions.size == old partitions.size
+  claim every index, now in partitions {
+    now.is_after_arrival((old partitions)[index], arrivals[index])
+  }
+
+  for index, batch in arrivals { partitions[index].append(batch) }
+}
+
+fn age_all(edit partitions: List<Partition>, retention: Size) {
+  claim partitions.size == old partitions.size
+  claim every index, now in partitions { now.is_after_aging((old partitions)[index], retention) }
+
+  for edit lane in partitions {
+    lane.count_down_pause()
+    lane.expire(retention)
+  }
+}
+
+fn Stream.let_readers_read(edit self) {
+  claim identical(self, Stream { ..old self, partitions: @partitions })
+  claim @partitions.size == old @partitions.size
+  claim every index, now in @partitions {
+    was = (old @partitions)[index]
+    reading.was_only_read(was, now) and (has_living_reader(was, @readers) or identical(now, was))
+  }
+
   is_time_to_save = @second % @settings.save_interval == 0
   for reader in @readers {
     if not reader.is_alive() { continue }
     reading.read_for_a_second(edit @partitions, reader.id, @settings.read_rate)
     if is_time_to_save { reading.save_positions(edit @partitions, reader.id) }
   }
-
-  for edit lane in @partitions {
-    lane.count_down_pause()
-    lane.expire(@settings.retention)
-  }
-
-  if @readers.any(reader => reader.times_out_at == @second) { @regroup() }
 }
 
 // Each partition is untouched, or restarts from the last save: the one that a living reader makes

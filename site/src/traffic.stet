@@ -85,3 +85,8 @@ pub fn Traffic.batch(self, partition: Size, partition_count: Size) -> Batch {
   runs = Key.all.map(sender => Run { sender, size: @rate_into(sender, partition, partition_count) })
   Batch(runs.filter(run => run.size > 0))
 }
+
+// Returns what reaches each partition in one second.
+pub fn Traffic.batches(self, partition_count: Size) -> List<Batch> {
+  List.filled_by(partition_count, partition => @batch(partition, partition_count))
+}
