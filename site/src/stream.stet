@@ -121,6 +121,17 @@ fn Stream.run_one_second(edit self, arrivals: [Batch]) {
     now.is_a_second_older((old @partitions)[index], arrivals[index], old @settings.retention)
   }
 
+  // However many readers there are, no partition is read faster than one of them can read. And a
+  // living reader's place only moves by what it reads or what expires, even through a handover.
+  claim every index, now in @partitions {
+    was = (old @partitions)[index]
+    reads = now.reads() - was.reads()
+    0 <= reads <= @settings.read_rate
+      and if has_living_reader(was, old @readers) {
+        now.position == max(was.position + reads, now.oldest)
+      }
+  }
+
   // A dead reader neither reads nor saves, up to and including the second that it times out.
   claim every index, was in old @partitions {
     now = @partitions[index]
@@ -171,11 +182,21 @@ fn Stream.let_readers_read(edit self) {
   claim @partitions.size == old @partitions.size
   claim every index, now in @partitions {
     was = (old @partitions)[index]
-    reading.was_only_read(was, now) and (has_living_reader(was, @readers) or identical(now, was))
+    reading.was_only_read(was, now)
+      and now.reads() - was.reads() <= @settings.read_rate
+      and (has_living_reader(was, @readers) or identical(now, was))
   }
 
   is_time_to_save = @second % @settings.save_interval == 0
-  for reader in @readers {
+  for done, reader in @readers {
+    invariant @partitions.size == old @partitions.size
+    invariant every index, now in @partitions {
+      was = (old @partitions)[index]
+      reading.was_only_read(was, now)
+        and now.reads() - was.reads() <= @settings.read_rate
+        and (has_living_reader(was, @readers[..done]) or identical(now, was))
+    }
+
     if not reader.is_alive() { continue }
     reading.read_for_a_second(edit @partitions, reader.id, @settings.read_rate)
     if is_time_to_save { reading.save_positions(edit @partitions, reader.id) }
