@@ -1,4 +1,5 @@
 // Who sends messages, how many, and which partition each one goes to.
+part proofs/traffic
 
 // A key names a customer. All of a key's messages go to one partition, which keeps them in order.
 pub table Key | usual_rate: Size {
@@ -69,6 +70,7 @@ pub fn Key.home(self, partition_count: Size) -> Size {
 // Returns how many of a key's messages go to one partition each second.
 pub fn Traffic.rate_into(self, sender: Key, partition: Size, partition_count: Size) -> Size {
   require partition < partition_count
+  claim result == share(self, sender, partition, partition_count)
 
   rate = @rate(sender)
   places_from_home = (partition - sender.home(partition_count)).floor_mod(partition_count)
@@ -81,12 +83,33 @@ pub fn Traffic.rate_into(self, sender: Key, partition: Size, partition_count: Si
 
 pub fn Traffic.batch(self, partition: Size, partition_count: Size) -> Batch {
   require partition < partition_count
+  claim result.size == Key.all.sum(sender => share(self, sender, partition, partition_count))
 
   runs = Key.all.map(sender => Run { sender, size: @rate_into(sender, partition, partition_count) })
+  prove runs.filter(run => run.size > 0).sum(run => run.size) == runs.sum(run => run.size)
   Batch(runs.filter(run => run.size > 0))
 }
 
 // Returns what reaches each partition in one second.
 pub fn Traffic.batches(self, partition_count: Size) -> List<Batch> {
-  List.filled_by(partition_count, partition => @batch(partition, partition_count))
+  // Every message that's sent reaches exactly one partition.
+  claim if partition_count > 0 {
+    result.sum(batch => batch.size) == Key.all.sum(sender => @rate(sender))
+  }
+
+  batches = List.filled_by(partition_count, partition => @batch(partition, partition_count))
+  proof if partition_count > 0 { all_shares_add_up(self, batches) }
+  batches
+}
+
+// A key's messages go to its home, or if it's split, they're dealt like cards from there.
+spec fn share(traffic: Traffic, sender: Key, partition: Int, partition_count: Int) -> Int {
+  if partition_count <= 0 { return 0 }
+  (rate, home) = (traffic.rate(sender), Int(sender) % partition_count)
+  if not traffic.split.has(sender) {
+    return if partition == home { rate } else { 0 }
+  }
+
+  place = if partition >= home { partition - home } else { partition + partition_count - home }
+  rate / partition_count + (if place < rate % partition_count { 1 } else { 0 })
 }
