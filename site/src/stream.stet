@@ -2,7 +2,7 @@
 // running a copy ahead says exactly what will happen.
 import ./happening { Entry, Happening }
 import ./partition { Partition, ReaderId, have_same_messages }
-import ./reading
+import ./reading { has_caught_up, waiting_for }
 import ./rebalancing { is_handed_over, new_readers_start_from_saved }
 import ./settings { Settings }
 import ./traffic { Batch, Traffic }
@@ -90,12 +90,51 @@ pub fn Stream.backlog(self) -> Int { @partitions.sum(lane => lane.backlog()) }
 pub fn Stream.lost(self) -> Int { @partitions.sum(lane => lane.lost) }
 pub fn Stream.repeated(self) -> Int { @partitions.sum(lane => lane.repeated) }
 
+pub spec fn Stream.has_same_losses(self, before: Stream) -> Bool {
+  @partitions.size == before.partitions.size
+    and every index, lane in @partitions { lane.lost == before.partitions[index].lost }
+}
+
+// Nobody is dead, nothing is paused or waiting, and no reader is sent more than it can read.
+pub fn Stream.is_keeping_up(self) -> Bool { @keeps_up_with(@traffic.batches(@partitions.size)) }
+
+fn Stream.keeps_up_with(self, arrivals: [Batch]) -> Bool {
+  require arrivals.size == @partitions.size
+
+  @partitions.all(lane => lane.backlog() == 0 and lane.pause_left == 0)
+    and @readers.all(
+      reader => reader.is_alive()
+        and sent_to(@partitions, arrivals, reader.id) <= @settings.read_rate
+    )
+    and (not @readers.is_empty() or arrivals.all(batch => batch.size == 0))
+}
+
+fn sent_to(partitions: [Partition], arrivals: [Batch], reader: ReaderId) -> Int {
+  require arrivals.size == partitions.size <= max_partitions
+  claim never panics
+  claim result
+    == range_list(0, partitions.size)
+      .sum(index => if partitions[index].reader == reader { arrivals[index].size } else { 0 })
+
+  var sent = 0
+  for index, lane in partitions {
+    invariant 0 <= sent <= index * Size.largest()
+
+    if lane.reader == reader { sent += arrivals[index].size }
+  }
+
+  sent
+}
+
 pub fn Stream.tick(edit self) {
   claim @second == old @second + 1 and @partitions.size == old @partitions.size
   claim every index, now in @partitions {
     arrival = (old @traffic).batch(index, @partitions.size)
     now.is_a_second_older((old @partitions)[index], arrival, old @settings.retention)
   }
+
+  // A stream that's keeping up loses nothing, and goes on keeping up.
+  claim if old @is_keeping_up() { @is_keeping_up() and @has_same_losses(old self) }
 
   @run_one_second(@traffic.batches(@partitions.size))
 }
@@ -149,11 +188,26 @@ fn Stream.run_one_second(edit self, arrivals: [Batch]) {
     (old @readers).has(reader) and reader.times_out_at != @second
   }
 
+  spec was_keeping_up = old @keeps_up_with(arrivals)
+  claim if was_keeping_up { @keeps_up_with(arrivals) and @has_same_losses(old self) }
+  claim identical(@traffic, old @traffic) and @settings == old @settings
+
   @second += 1
   append_all(edit @partitions, arrivals)
+  prove every reader in @readers {
+    if was_keeping_up {
+      waiting_for(@partitions, reader.id) == sent_to(old @partitions, arrivals, reader.id)
+    }
+  }
+
   if not @indexes().all(index => @is_being_read(index)) { @paused_seconds += 1 }
   @let_readers_read()
   age_all(edit @partitions, @settings.retention)
+  prove every reader in @readers {
+    sent_to(@partitions, arrivals, reader.id) == sent_to(old @partitions, arrivals, reader.id)
+  }
+
+  prove if was_keeping_up { @keeps_up_with(arrivals) and @has_same_losses(old self) }
   if @readers.any(reader => reader.times_out_at == @second) { @regroup() }
 }
 
@@ -187,6 +241,12 @@ fn Stream.let_readers_read(edit self) {
       and (has_living_reader(was, @readers) or identical(now, was))
   }
 
+  claim every reader in @readers {
+    if reader.is_alive() and waiting_for(old @partitions, reader.id) <= @settings.read_rate {
+      has_caught_up(@partitions, reader.id)
+    }
+  }
+
   is_time_to_save = @second % @settings.save_interval == 0
   for done, reader in @readers {
     invariant @partitions.size == old @partitions.size
@@ -197,7 +257,14 @@ fn Stream.let_readers_read(edit self) {
         and (has_living_reader(was, @readers[..done]) or identical(now, was))
     }
 
+    invariant every other in @readers[..done] {
+      if other.is_alive() and waiting_for(old @partitions, other.id) <= @settings.read_rate {
+        has_caught_up(@partitions, other.id)
+      }
+    }
+
     if not reader.is_alive() { continue }
+    prove waiting_for(@partitions, reader.id) <= waiting_for(old @partitions, reader.id)
     reading.read_for_a_second(edit @partitions, reader.id, @settings.read_rate)
     if is_time_to_save { reading.save_positions(edit @partitions, reader.id) }
   }

@@ -92,3 +92,23 @@ test "a new partition goes to an idle reader, and there are never more than eigh
   stream.grow_to(2)
   expect owners(stream) == [1, 2, 3, 4, 5, 6, 7]
 }
+
+test "a stream is keeping up only while nothing waits, nobody is dead and no reader is outrun" {
+  var stream = settled(3)
+
+  // Reader 3 is sent 80 a second.
+  stream.settings.read_rate = 80
+  expect stream.is_keeping_up()
+  stream.settings.read_rate = 79
+  expect not stream.is_keeping_up()
+  stream.tick()
+  stream.settings.read_rate = 100
+  expect not stream.is_keeping_up()
+  stream.tick()
+  expect stream.is_keeping_up()
+  stream.run(8)
+  stream.kill(1)
+  expect stream.backlog() == 0 and not stream.is_keeping_up()
+}
+
+expect not Stream(6).is_keeping_up() and Stream(6, traffic: Traffic { percent: 0 }).is_keeping_up()
