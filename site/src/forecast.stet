@@ -1,6 +1,8 @@
 // Looks ahead by running a copy of the stream, on the assumption that nobody touches it.
 import ./stream { Stream, max_readers }
 
+part proofs/forecast
+
 // A loss that's further off than this isn't looked for.
 pub const horizon_seconds = 900
 
@@ -12,13 +14,72 @@ pub data Forecast {
   losses_in: List<Size?>,
   // The whole backlog after one second, after two, and so on.
   backlogs: List<Int> = [],
+  // Whether nothing will ever be lost, even beyond the horizon.
+  is_safe: Bool = false,
+}
+
+// It's optional so that a proof can speak of a tick that doesn't return, as when a count overflows.
+fn ticked(take stream: Stream) -> Stream? {
+  stream.tick()
+  stream
+}
+
+// The stream as it will be once the clock has ticked this many times.
+spec fn later(stream: Stream, seconds: Int) -> Stream? {
+  if seconds <= 0 { return stream }
+  ticked(try later(stream, seconds - 1))
+}
+
+spec fn loses_within(stream: Stream, index: Int, seconds: Int) -> Bool {
+  later(stream, seconds) is some(then)
+    and then.partitions.get(index)?.lost != stream.partitions.get(index)?.lost
+}
+
+spec fn Forecast.is_exact_for(self, stream: Stream) -> Bool {
+  every index, loss in @losses_in {
+    every ahead in 0..=@backlogs.size {
+      loses_within(stream, index, ahead) == (loss is some(seconds) and seconds <= ahead)
+    }
+  }
+}
+
+spec fn never_loses(stream: Stream) -> Bool {
+  every seconds: Size {
+    if later(stream, seconds) is some(then) { then.has_same_losses(stream) }
+  }
 }
 
 pub fn Forecast.new(take stream: Stream) -> Forecast {
+  // As far ahead as it looked, each countdown ends at the very second of that partition's next
+  // loss.
+  claim result.losses_in.size == old stream.partitions.size
+  claim result.is_exact_for(old stream)
+
+  // It only stops short of the horizon if it has found the first loss, or there will never be one.
+  claim result.backlogs.size >= outlook_seconds
+  claim result.backlogs.size == horizon_seconds
+    or result.is_safe
+    or any loss in result.losses_in { loss is not none }
+  claim if result.is_safe { never_loses(old stream) }
+
   lost_before = stream.partitions.map(lane => lane.lost)
   var forecast = Forecast { losses_in: List.filled(lost_before.size, none) }
-  for ahead in 1..=horizon_seconds {
+  for ahead in 1..horizon_seconds + 1 {
+    invariant forecast.backlogs.size == ahead - 1 and not forecast.is_safe
+    invariant identical(later(old stream, ahead - 1), some(stream))
+    invariant forecast.losses_in.size == stream.partitions.size == lost_before.size
+    invariant every index, lane in stream.partitions {
+      if forecast.losses_in[index] is some(seconds) {
+        seconds < ahead and lane.lost > lost_before[index]
+      } else {
+        lane.lost == lost_before[index]
+      }
+    }
+
+    invariant forecast.is_exact_for(old stream)
+
     stream.tick()
+    prove identical(later(old stream, ahead), some(stream))
     forecast.backlogs.push(stream.backlog())
     for index, lane in stream.partitions {
       if forecast.losses_in[index] is none and lane.lost > lost_before[index] {
@@ -26,7 +87,14 @@ pub fn Forecast.new(take stream: Stream) -> Forecast {
       }
     }
 
-    if ahead >= outlook_seconds and forecast.is_decided(stream) { break }
+    prove forecast.is_exact_for(old stream)
+    if ahead < outlook_seconds or not forecast.is_decided(stream) { continue }
+    if forecast.losses_in.any(loss => loss is not none) { break }
+    if stream.is_keeping_up() {
+      proof keeping_up_is_safe(old stream, stream, ahead)
+      forecast.is_safe = true
+      break
+    }
   }
 
   forecast
@@ -41,6 +109,13 @@ fn Forecast.is_decided(self, stream: Stream) -> Bool {
 pub data Loss { partition: Size, seconds: Size }
 
 pub fn Forecast.first_loss(self) -> Loss? {
+  claim (result is none) == every loss in @losses_in { loss is none }
+  claim if result is some(first) {
+    @losses_in.get(first.partition) == some(some(first.seconds)) and every loss in @losses_in {
+      if loss is some(other) { first.seconds <= other }
+    }
+  }
+
   seconds = try @losses_in.filter_map(loss => loss).min()
   Loss { partition: try @losses_in.find(seconds), seconds }
 }

@@ -1,5 +1,5 @@
 import ./command { Command }
-import ./helpers { Wait, played, settled }
+import ./helpers { Wait, after_random_surge, played, settled }
 
 fn flooded(readers: Size) -> Stream { Command.flood(:acme, true).tried_on(settled(readers)) }
 
@@ -22,16 +22,43 @@ test "readers stop helping once the flooded partition has its own" {
   expect outcomes[3..].all(outcome => outcome.backlog == 60 * 120)
 }
 
-test "each countdown ends at the very second of the loss" (session: List<(Command, Wait)>) {
-  set_time_limit(120s)
-  start = played(session)
-  losses_in = Forecast(start).losses_in
+// Runs all 15 minutes, even if the forecast stopped early.
+fn expect_forecast_to_come_true(start: Stream) {
+  forecast = Forecast(start)
   var stream = copy start
-  for ahead in 1..=400 {
+  for ahead in 1..=900 {
     stream.tick()
+    if forecast.backlogs.get(ahead - 1) is some(backlog) { expect stream.backlog() == backlog }
     for index, lane in stream.partitions {
-      is_due = losses_in[index] is some(seconds) and seconds <= ahead
+      is_due = forecast.losses_in[index] is some(seconds) and seconds <= ahead
       expect (lane.lost > start.partitions[index].lost) == is_due
     }
   }
+
+  expect forecast.is_safe == (stream.lost() == start.lost() and stream.backlog() == 0)
+}
+
+test "each countdown ends at the very second of the loss" (session: List<(Command, Wait)>) {
+  set_time_limit(120s)
+  expect_forecast_to_come_true(played(session))
+}
+
+test "so does one that follows a long surge" (seed: u32) {
+  set_time_limit(120s)
+  expect_forecast_to_come_true(after_random_surge(seed))
+}
+
+test "a loss comes into view when it's 15 minutes away, and isn't called safe before that" {
+  // 110 (t - 120) first exceeds 100 t at 1,321.
+  var stream = Command.set_flood_rate(70).tried_on(flooded(6))
+  stream.run(420)
+  expect Forecast(stream).first_loss() is none and not Forecast(stream).is_safe
+  stream.tick()
+  expect Forecast(stream).first_loss() == Loss { partition: 0, seconds: 900 }
+}
+
+test "a reader that's sent exactly what it can read is safe only while it has no backlog" {
+  stream = Command.set_read_rate(80).tried_on(settled(3))
+  expect Forecast(stream).is_safe
+  expect not Forecast(Command.rewind(1, 2).tried_on(stream)).is_safe
 }

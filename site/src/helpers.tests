@@ -1,6 +1,8 @@
+import random
 import test_tabs { BrowserTab, open_tab }
 import ./command { Command }
 import ./stream { Stream }
+import ./traffic { Key }
 
 // Six partitions that are sent 40, 32, 44, 28, 40 and 36 a second. The readers have caught up, and
 // have just saved. With three of them, reader 1 has P0 and P3, 2 has P1 and P4, and 3 has the rest.
@@ -21,6 +23,36 @@ pub fn played(session: [(Command, Wait)]) -> Stream {
   for (command, seconds) in session {
     command.apply(edit stream)
     stream.run(seconds)
+  }
+
+  stream
+}
+
+// Returns a stream of any size that the page allows, just after a surge of up to 15 minutes. Its
+// busiest reader is left with about as much as it can read, so backlogs linger and losses come
+// late.
+pub fn after_random_surge(seed: u32) -> Stream {
+  var rng = random.new(seed)
+  var stream = Stream(1 + rng.below(8))
+  stream.settings.retention = 30 + 10 * rng.below(28)
+  stream.settings.save_interval = 1 + rng.below(30)
+  stream.settings.pauses_all = rng.below(4) == 0
+  stream.traffic.flood_rate = 20 + rng.below(60)
+  for sender in Key.all {
+    Command.flood(sender, rng.below(12) == 0).apply(edit stream)
+    Command.split(sender, rng.below(12) == 0).apply(edit stream)
+  }
+
+  stream.add_readers(1 + rng.below(if rng.below(4) == 0 { 10 } else { 4 }))
+  loads = stream.readers.map(reader => stream.held_by(reader.id).sum(index => stream.inflow(index)))
+  stream.settings.read_rate = ((loads.max() else 0) - 10 + rng.below(40)).clamp(20, 300)
+  stream.traffic.percent = 100 + rng.below(100)
+  stream.run(rng.below(900))
+  stream.traffic.percent = 100
+  match rng.below(8) {
+    0 => stream.kill(1)
+    1 => stream.rewind(rng.below(300))
+    else => {}
   }
 
   stream

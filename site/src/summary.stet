@@ -14,7 +14,7 @@ pub view Summary() {
 
 view Countdown() {
   live loss = session.outlook.first_loss()
-  live is_lingering = @loss is none and session.outlook.backlogs.last() != 0
+  live is_lingering = @loss is none and not session.outlook.is_safe
   live losing =
     session.current.indexes().filter(index => session.outlook.is_losing(session.current, index))
 
