@@ -50,6 +50,8 @@ readers. The countdown is tested against what then happens. What the page draws 
 
 - The backlog "comes from" a partition if more than half of it is there. A partition has its "own
   reader" if that reader holds no other.
+- If the readers have time to spare but would catch up too late, the advice is to keep messages for
+  longer, provided that saves them all. Otherwise it's to add the fewest readers that lose the least.
 - Time moves in whole seconds, and rates are steady. So the countdown is exact, if nothing is
   changed. It looks 15 minutes ahead.
 - A partition that moves or is rewound pauses for 3 seconds. A killed reader keeps its partitions

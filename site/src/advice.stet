@@ -12,6 +12,7 @@ pub type Finding =
   | no_readers
   | dead_reader(ReaderId)
   | too_few_readers(fullest: ReaderId)
+  | catching_up_too_late(lost: Int, lost_with_more: Int)
   | overloaded_key(Key)
   | too_few_partitions(busiest: Size)
   | slow_readers(busiest: Size)
@@ -20,7 +21,8 @@ pub type Finding =
 pub data Advice { finding: Finding, remedy: Command? = none }
 
 spec fn asks_for_readers(advice: Advice) -> Bool {
-  advice.remedy is some(:add_readers(_)) or advice.finding is :no_readers | :too_few_readers(_)
+  advice.remedy is some(:add_readers(_))
+    or advice.finding is :no_readers | :too_few_readers(_) | :catching_up_too_late(_, _)
 }
 
 // The backlog comes from a partition if more than half of it is there. The partition has its own
@@ -44,6 +46,17 @@ pub fn advise(stream: Stream, is_loss_coming: Bool) -> Advice {
     1 <= count and stream.living_readers().size + count <= stream.partitions.size
   }
 
+  // Nobody is told just to wait for a loss that more readers would make smaller.
+  claim if is_loss_coming and result == Advice { finding: :catching_up } {
+    is_least_loss(stream, loss_after_adding(stream, 0))
+  }
+
+  // Nor are they put off with a reason that isn't true.
+  claim if result.finding is :keeping_up { stream.backlog() == 0 }
+  claim if result.finding is :one_partition_behind(index) {
+    index < stream.partitions.size and is_source_with_own_reader(stream, index)
+  }
+
   if stream.readers.is_empty() {
     return Advice { finding: :no_readers, remedy: :add_readers(readers_needed(stream) else 1) }
   }
@@ -65,7 +78,46 @@ pub fn advise(stream: Stream, is_loss_coming: Bool) -> Advice {
   }
 
   if stream.backlog() == 0 { return Advice { finding: :keeping_up } }
-  Advice { finding: :catching_up, remedy: more_time(stream, is_loss_coming) }
+  if not is_loss_coming { return Advice { finding: :catching_up } }
+  remedy = more_time(stream, is_loss_coming) else return advise_on_late_recovery(stream)
+  Advice { finding: :catching_up, remedy }
+}
+
+fn loss_after_adding(stream: Stream, readers: Size) -> Size {
+  forecast.loss_ahead(Command.add_readers(readers).tried_on(copy stream))
+}
+
+// Readers beyond this many would have no partition.
+fn room_for_readers(stream: Stream) -> Int { stream.partitions.size - stream.living_readers().size }
+
+spec fn is_least_loss(stream: Stream, lost: Int) -> Bool {
+  every count in 1..=room_for_readers(stream) { lost <= loss_after_adding(stream, count) }
+}
+
+// Readers that have time to spare can still be too few to reach the oldest messages before they
+// expire. This asks for the fewest new ones that lose the least.
+fn advise_on_late_recovery(stream: Stream) -> Advice {
+  claim if result.remedy is some(:add_readers(count)) {
+    result.finding
+        == :catching_up_too_late(loss_after_adding(stream, 0), loss_after_adding(stream, count))
+      and 1 <= count <= room_for_readers(stream)
+      and loss_after_adding(stream, count) < loss_after_adding(stream, 0)
+      and is_least_loss(stream, loss_after_adding(stream, count))
+  } else {
+    result == Advice { finding: :catching_up }
+      and is_least_loss(stream, loss_after_adding(stream, 0))
+  }
+
+  lost = loss_after_adding(stream, 0)
+  var best: Size = 0, least = lost
+  for count in 1..=room_for_readers(stream) {
+    if least == 0 { break }
+    lost_with_more = loss_after_adding(stream, count)
+    if lost_with_more < least { (best, least) = (count, lost_with_more) }
+  }
+
+  if best == 0 { return Advice { finding: :catching_up } }
+  Advice { finding: :catching_up_too_late(lost, least), remedy: :add_readers(best) }
 }
 
 // A reader that's sent exactly what it can read never recovers from a pause, so that's too much.
@@ -162,6 +214,7 @@ fn more_time(stream: Stream, is_loss_coming: Bool) -> Command? {
   claim result is none | some(:set_retention(_))
 
   if not is_loss_coming or full_reader(stream) is not none { return none }
+  if stream.settings.retention == max_retention { return none }
   remedy = Command.set_retention(max_retention)
   if Forecast(remedy.tried_on(stream)).first_loss() is none { remedy } else { none }
 }

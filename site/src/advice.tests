@@ -1,4 +1,5 @@
-import ./helpers { Wait, played, settled }
+import ./explanation
+import ./helpers { Wait, after_random_surge, played, settled }
 
 fn advice_for(stream: Stream) -> Advice {
   advise(stream, Forecast(stream).first_loss() is not none)
@@ -61,7 +62,68 @@ test "when the advice is to wait or to add readers, that leaves every reader tim
 ) {
   var stream = played(session)
   advice = advice_for(stream)
-  if advice.finding is not (:keeping_up | :catching_up | :too_few_readers(_)) { return }
+  is_to_wait = advice.finding is :keeping_up | :catching_up
+  is_to_add = advice.finding is :too_few_readers(_) | :catching_up_too_late(_, _)
+  if not (is_to_wait or is_to_add) { return }
   if advice.remedy is some(remedy) { remedy.apply(edit stream) }
   expect stream.readers.all(reader => load_on(stream, reader.id) < stream.settings.read_rate)
+}
+
+// Three readers have fallen behind during a long surge, which has just ended.
+fn after_surge(seconds: Size) -> Stream {
+  var stream = Command.set_retention(300).tried_on(settled(3))
+  Command.set_traffic(180).apply(edit stream)
+  stream.run(seconds)
+  Command.set_traffic(100).tried_on(stream)
+}
+
+// Runs for the whole 15 minutes, with none of the advice's shortcuts.
+fn lost_with(stream: Stream, new_readers: Size) -> Int {
+  var later = copy stream
+  later.add_readers(new_readers)
+  later.run(900)
+  later.lost() - stream.lost()
+}
+
+test "readers are advised after a surge, if those that there are would catch up too late" {
+  stream = after_surge(700)
+  expect List.filled_by(5, count => lost_with(stream, count)) == [4600, 4600, 4600, 0, 0]
+  expect advice_for(stream)
+    == Advice { finding: :catching_up_too_late(4600, 0), remedy: :add_readers(3) }
+}
+
+expect advice_for(after_surge(500)) == Advice { finding: :catching_up }
+
+test "they're advised even if they can't save every message" {
+  // P3, P4 and P5 pause for 3 seconds as they move. P4 and P5 have no time left, and lose what the
+  // surge sent them.
+  stream = after_surge(1500)
+  finding = advice_for(stream).finding
+  expect finding == :catching_up_too_late(19_200, 3 * (72 + 64))
+  expect explanation.explain(finding, stream, Forecast(stream)).detail.ends_with(" 408 would.")
+}
+
+test "after any surge, following the advice leaves nothing that more readers would save" (
+  seed: u32,
+) {
+  set_time_limit(120s)
+  var stream = after_random_surge(seed)
+  stream.run(6)
+  var advice = advice_for(stream), clicks = 0
+  while advice.remedy is some(remedy) {
+    if advice.finding is :catching_up_too_late(lost, lost_with_more) {
+      losses = List.filled_by(10, count => lost_with(stream, count))
+      expect lost == losses[0] and lost_with_more == losses.min()
+      expect remedy is :add_readers(count) and count == losses.find(lost_with_more)
+    }
+
+    remedy.apply(edit stream)
+    advice = advice_for(stream)
+    clicks += 1
+    expect clicks <= 20
+  }
+
+  // These two say that readers aren't the answer, even if they'd help some other partition.
+  if advice.finding is :one_partition_behind(_) | :slow_readers(_) { return }
+  expect List.filled_by(10, count => lost_with(stream, count)).min() == lost_with(stream, 0)
 }

@@ -27,6 +27,12 @@ pub fn explain(finding: Finding, stream: Stream, outlook: Forecast) -> Explanati
       "Reader {reader} is sent {advice.load_on(stream, reader)} messages a second and can read"
         + " {stream.settings.read_rate}. They come from several partitions, which can be shared out.",
     )
+    :catching_up_too_late(lost, lost_with_more) => (
+      "More readers will help",
+      "Each reader can read more than it's sent, but {wording.messages(lost)} will expire before they"
+        + " catch up. With the partitions shared out,"
+        + " {if lost_with_more == 0 { "none" } else { lost_with_more.with_commas() }} would.",
+    )
     :overloaded_key(sender) => (
       "The key {sender.name} is overloaded. More readers won't clear it",
       about_key(stream, sender),

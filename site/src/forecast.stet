@@ -128,6 +128,16 @@ pub fn Forecast.is_losing(self, stream: Stream, index: Size) -> Bool {
 
 pub fn Forecast.clears_in(self) -> Int? { @backlogs.find(0).map(index => index + 1) }
 
+// Returns how many more messages will have been lost by the horizon.
+pub fn loss_ahead(take stream: Stream) -> Size {
+  (lost_before, last_second) = (stream.lost(), stream.second + horizon_seconds)
+  while stream.second < last_second and not stream.is_keeping_up() {
+    stream.run(min(outlook_seconds, last_second - stream.second))
+  }
+
+  stream.lost() - lost_before
+}
+
 // Where the stream would stand after `outlook_seconds`, if it had this many readers from now on.
 pub data Outcome { key readers: Size, backlog: Int, lost: Int }
 

@@ -35,6 +35,7 @@ fn expect_forecast_to_come_true(start: Stream) {
     }
   }
 
+  expect loss_ahead(copy start) == stream.lost() - start.lost()
   expect forecast.is_safe == (stream.lost() == start.lost() and stream.backlog() == 0)
 }
 

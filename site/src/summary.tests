@@ -60,3 +60,27 @@ test "a backlog that grows too slowly for the countdown isn't called safe" {
   tab.type("A reader reads", "200")
   expect tab.texts(role(:timer)) == ["Safe"]
 }
+
+test "readers are advised when a surge has left more than can be read in time" {
+  set_time_limit(120s)
+  tab = open_paused()
+  tab.click("Free play")
+  tab.type("Messages are kept for", "300")
+  tab.type("A flood adds", "400")
+  floods = ["Flood cobalt", "Flood iris", "Flood fjord", "Flood lumen"]
+  for flood in floods { tab.click(flood) }
+  step(tab, 20)
+  for flood in floods { tab.click(flood) }
+
+  // P2 got 20 × 844 and P5 got 20 × 836. Reader 3 has time for 320 × 50 of each.
+  expect tab.texts(css(".verdict h2, .verdict p")) == [
+    "More readers will help",
+    "Each reader can read more than it's sent, but 1,600 messages will expire before they catch up."
+      + " With the partitions shared out, none would.",
+  ]
+  tab.click("Add 3 readers")
+  expect tab.texts(role(:timer)) == ["Safe"]
+
+  // P2 has just over half of the backlog.
+  expect tab.is_visible("P2 already has its own reader. Another can't help it")
+}
