@@ -2,6 +2,8 @@
 // number of partitions, and knows nothing of how busy they are.
 import ./partition { ReaderId }
 
+part proofs/assignment
+
 pub fn held_by(owners: [ReaderId?], reader: ReaderId) -> Size {
   owners.count(owner => owner == reader)
 }
@@ -13,25 +15,51 @@ pub spec fn is_complete(owners: [ReaderId?], readers: [ReaderId]) -> Bool {
   }
 }
 
+// The claims count for themselves, so that a slip in `held_by` can't fool them.
+spec fn tally(owners: [ReaderId?], owner: ReaderId?) -> Int {
+  owners.count(other => other == owner)
+}
+
 spec fn is_even(owners: [ReaderId?], readers: [ReaderId]) -> Bool {
   every a in readers {
-    every b in readers { held_by(owners, a) <= held_by(owners, b) + 1 }
+    every b in readers { tally(owners, a) <= tally(owners, b) + 1 }
   }
+}
+
+pub spec fn are_distinct(readers: [ReaderId]) -> Bool {
+  every later in 0..readers.size {
+    every earlier in 0..later { readers[earlier] != readers[later] }
+  }
+}
+
+spec fn move_count(before: [ReaderId?], after: [ReaderId?]) -> Int {
+  range_list(0, before.size).count(index => before.get(index) != after.get(index))
 }
 
 // Returns each partition's next owner, and moves as few partitions as it can.
 pub fn assign(before: [ReaderId?], readers: [ReaderId]) -> List<ReaderId?> {
+  proved require are_distinct(readers)
   claim result.size == before.size
   claim is_complete(result, readers)
   claim is_even(result, readers)
   claim if is_complete(before, readers) and is_even(before, readers) { result == before }
+  claim every rival: List<ReaderId?> {
+    if rival.size == before.size and is_complete(rival, readers) and is_even(rival, readers) {
+      move_count(before, result) <= move_count(before, rival)
+    }
+  } by {
+    thrift_takes_fewest_moves(before, result, rival, readers)
+  }
 
   var owners = adopt_orphans(before, readers)
   loop {
+    invariant is_thrifty(before, owners, readers)
+
     fullest = readers.max_by(reader => held_by(owners, reader)) else return owners
     emptiest = readers.min_by(reader => held_by(owners, reader)) else return owners
     if held_by(owners, fullest) <= held_by(owners, emptiest) + 1 { return owners }
     moved = owners.find_last_where(owner => owner == fullest) else panic("it has at least two")
+    proof evening_out_is_thrifty(before, owners, readers, moved, emptiest)
     owners[moved] = emptiest
   }
 }
@@ -40,9 +68,18 @@ pub fn assign(before: [ReaderId?], readers: [ReaderId]) -> List<ReaderId?> {
 fn adopt_orphans(before: [ReaderId?], readers: [ReaderId]) -> List<ReaderId?> {
   claim result.size == before.size and is_complete(result, readers)
   claim if is_complete(before, readers) { result == before }
+  claim is_thrifty(before, result, readers)
 
   var owners: List<ReaderId?> = before
   for index, owner in before {
+    invariant owners.size == before.size
+    invariant every at in 0..before.size {
+      owners[at] == before[at]
+        or (at < index
+          and not is_member(before[at], readers)
+          and is_among_emptiest(owners, owners[at], readers))
+    }
+
     if owner is some(reader) and readers.has(reader) { continue }
     owners[index] = readers.min_by(reader => held_by(owners, reader))
   }

@@ -37,3 +37,8 @@ test "no even assignment takes fewer moves" (ids: [Id; 6], group_size: GroupSize
 
   expect moves(before, assign(before, readers)) == fewest
 }
+
+test "at the page's limits, three readers that become ten each keep one of the eight partitions" {
+  before = owners([1, 2, 3, 1, 2, 3, 1, 2])
+  expect moves(before, assign(before, List.filled_by(10, index => Int(index) + 1))) == 5
+}

@@ -28,6 +28,7 @@ pub fn rebalance(
   able_to_save: [ReaderId],
   pauses_all: Bool,
 ) -> Rebalance {
+  proved require assignment.are_distinct(members)
   claim partitions.size == old partitions.size
   claim have_same_messages(old partitions, partitions)
   claim new_readers_start_from_saved(old partitions, partitions)
@@ -38,6 +39,8 @@ pub fn rebalance(
     identical(now, was) or is_handed_over(was, now, was.reader is some(id) and able_to_save.has(id))
   }
 
+  claim partitions.map(lane => lane.reader)
+    == assignment.assign((old partitions).map(lane => lane.reader), members)
   claim every lane in partitions {
     if lane.reader is some(id) { members.has(id) } else { members.is_empty() }
   }
@@ -49,7 +52,8 @@ pub fn rebalance(
     moves_if_dealt: assignment.moves_if_dealt(before, members),
   }
 
-  for index, owner in assignment.assign(before, members) {
+  owners = assignment.assign(before, members)
+  for index, owner in owners {
     edit lane = partitions[index]
     is_moving = lane.reader != owner
     if not is_moving and not pauses_all { continue }
@@ -60,5 +64,7 @@ pub fn rebalance(
     if is_moving { report.moves.push(Move { partition: index, to }) }
   }
 
+  prove every index, lane in partitions { lane.reader == owners[index] }
+  prove partitions.map(lane => lane.reader) == owners
   report
 }
