@@ -101,8 +101,10 @@ fn advise_on_late_recovery(stream: Stream) -> Advice {
     result.finding
         == :catching_up_too_late(loss_after_adding(stream, 0), loss_after_adding(stream, count))
       and 1 <= count <= room_for_readers(stream)
-      and loss_after_adding(stream, count) < loss_after_adding(stream, 0)
       and is_least_loss(stream, loss_after_adding(stream, count))
+      and every fewer in 0..count {
+        loss_after_adding(stream, fewer) > loss_after_adding(stream, count)
+      }
   } else {
     result == Advice { finding: :catching_up }
       and is_least_loss(stream, loss_after_adding(stream, 0))

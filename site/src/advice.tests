@@ -1,5 +1,6 @@
 import ./explanation
 import ./helpers { Wait, after_random_surge, played, settled }
+import ./traffic { Traffic }
 
 fn advice_for(stream: Stream) -> Advice {
   advise(stream, Forecast(stream).first_loss() is not none)
@@ -115,9 +116,11 @@ test "after any surge, following the advice leaves nothing that more readers wou
       losses = List.filled_by(10, count => lost_with(stream, count))
       expect lost == losses[0] and lost_with_more == losses.min()
       expect remedy is :add_readers(count) and count == losses.find(lost_with_more)
+      expect lost_with(Command.set_retention(300).tried_on(copy stream), 0) > 0
     }
 
     remedy.apply(edit stream)
+    if remedy is :set_retention(_) { expect lost_with(stream, 0) == 0 }
     advice = advice_for(stream)
     clicks += 1
     expect clicks <= 20
@@ -126,4 +129,19 @@ test "after any surge, following the advice leaves nothing that more readers wou
   // These two say that readers aren't the answer, even if they'd help some other partition.
   if advice.finding is :one_partition_behind(_) | :slow_readers(_) { return }
   expect List.filled_by(10, count => lost_with(stream, count)).min() == lost_with(stream, 0)
+}
+
+test "keeping messages longer is advised only if it saves them all" {
+  expect advice_for(Command.set_retention(200).tried_on(after_surge(500))).remedy
+    == :set_retention(300)
+  expect advice_for(Command.set_retention(200).tried_on(after_surge(700))).remedy == :add_readers(3)
+}
+
+test "the advice goes as far as the eighth partition, and asks for a rate above the inflow" {
+  // Harbor's 84 a second share a partition with acme's 24 until there are eight.
+  traffic = Traffic { flood_rate: 70, flooded: Set.of([Key.harbor]) }
+  expect partitions_needed(Stream(7, traffic: traffic)) == 8
+
+  // P2 is sent exactly 110.
+  expect after(6, [:set_traffic(250), :set_read_rate(20)]).remedy == :set_read_rate(120)
 }
