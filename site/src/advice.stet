@@ -112,7 +112,13 @@ fn advise_on_late_recovery(stream: Stream) -> Advice {
 
   lost = loss_after_adding(stream, 0)
   var best: Size = 0, least = lost
-  for count in 1..=room_for_readers(stream) {
+  for count in 1..room_for_readers(stream) + 1 {
+    invariant best < count and least == loss_after_adding(stream, best)
+    invariant every tried in 0..count {
+      least <= loss_after_adding(stream, tried)
+        and (tried >= best or least < loss_after_adding(stream, tried))
+    }
+
     if least == 0 { break }
     lost_with_more = loss_after_adding(stream, count)
     if lost_with_more < least { (best, least) = (count, lost_with_more) }
@@ -142,7 +148,10 @@ pub fn is_overloaded(stream: Stream, sender: Key) -> Bool {
 
 // No number of readers helps a partition that's too much for one of them.
 fn advise_on_full_partition(stream: Stream) -> Advice? {
-  claim if result is some(advice) { not asks_for_readers(advice) }
+  claim if result is some(advice) {
+    not asks_for_readers(advice)
+      and advice.finding is :overloaded_key(_) | :too_few_partitions(_) | :slow_readers(_)
+  }
 
   busiest = try stream.indexes().max_by(index => stream.inflow(index))
   if not is_too_much(stream, stream.inflow(busiest)) { return none }
@@ -165,6 +174,12 @@ fn advise_on_full_partition(stream: Stream) -> Advice? {
 
 // Returns the partition that has most of the backlog, if it also has a reader to itself.
 fn lone_source(stream: Stream) -> Size? {
+  claim if result is some(index) {
+    index < stream.partitions.size and is_source_with_own_reader(stream, index)
+  } else {
+    every index in 0..stream.partitions.size { not is_source_with_own_reader(stream, index) }
+  }
+
   total = stream.backlog()
   for index, lane in stream.partitions {
     if 2 * lane.backlog() > total and has_own_reader(stream, index) { return index }
@@ -193,7 +208,7 @@ fn readers_needed(stream: Stream) -> Size? {
     1 <= count and stream.living_readers().size + count <= stream.partitions.size
   }
 
-  for count in 1..=stream.partitions.size - stream.living_readers().size {
+  for count in 1..=room_for_readers(stream) {
     if full_reader(Command.add_readers(count).tried_on(copy stream)) is none { return count }
   }
 

@@ -63,3 +63,16 @@ test "a reader that's sent exactly what it can read is safe only while it has no
   expect Forecast(stream).is_safe
   expect not Forecast(Command.rewind(1, 2).tried_on(stream)).is_safe
 }
+
+test "a partition that lost some earlier isn't losing again until its countdown runs out" {
+  var stream = flooded(6)
+  stream.run(330)
+  expect Forecast(stream).is_losing(stream, 0)
+  stream.settings.retention = 130
+
+  // Ten seconds more is a lead of 1,600, which shrinks by 60 a second.
+  stream.run(26)
+  expect Forecast(stream).losses_in[0] == 1 and not Forecast(stream).is_losing(stream, 0)
+  stream.tick()
+  expect Forecast(stream).is_losing(stream, 0)
+}

@@ -375,6 +375,7 @@ fn Stream.regroup(
   claim new_readers_start_from_saved(old @partitions, @partitions)
   claim @resumes_from_last_saves(old self)
   claim @partitions.size == old @partitions.size + new_partitions
+  claim if leaving is none { @readers.size == old @living_readers().size + joining }
   claim every reader in @readers {
     reader.is_alive() and (joining > 0 or (old @readers).has(reader))
   }
@@ -394,6 +395,10 @@ fn Stream.regroup(
 
   @partitions.grow_by(new_partitions, Partition())
   members = @readers.map(reader => reader.id)
+  prove every later in 0..members.size {
+    every earlier in 0..later { members[earlier] < members[later] }
+  }
+
   report = rebalancing.rebalance(edit @partitions, members, able_to_save, @settings.pauses_all)
   @note(:rebalanced(report))
 }

@@ -3,8 +3,8 @@ part of traffic
 
 // What the first `count` partitions get of one key. Its left-over messages start at its home, and
 // wrap around to partition 0.
-proof fn first_shares(traffic: Traffic, sender: Key, count: Size, partition_count: Size) {
-  require count <= partition_count and partition_count > 0
+proof fn first_shares(traffic: Traffic, sender: Key, count: Int, partition_count: Int) {
+  require 0 <= count <= partition_count and partition_count > 0
 
   spec (rate, home) = (traffic.rate(sender), Int(sender) % partition_count)
   spec left_over = rate % partition_count
