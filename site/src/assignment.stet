@@ -72,7 +72,6 @@ fn adopt_orphans(before: [ReaderId?], readers: [ReaderId]) -> List<ReaderId?> {
 
   var owners: List<ReaderId?> = before
   for index, owner in before {
-    invariant owners.size == before.size
     invariant every at in 0..before.size {
       owners[at] == before[at]
         or (at < index

@@ -50,8 +50,7 @@ spec fn never_loses(stream: Stream) -> Bool {
 }
 
 pub fn Forecast.new(take stream: Stream) -> Forecast {
-  // As far ahead as it looked, each countdown ends at the very second of that partition's next
-  // loss.
+  // As far ahead as it looked, each partition's countdown ends at the very second of its next loss.
   claim result.losses_in.size == old stream.partitions.size
   claim result.is_exact_for(old stream)
 
@@ -76,8 +75,6 @@ pub fn Forecast.new(take stream: Stream) -> Forecast {
       }
     }
 
-    invariant forecast.is_exact_for(old stream)
-
     stream.tick()
     prove identical(later(old stream, ahead), some(stream))
     forecast.backlogs.push(stream.backlog())
@@ -87,7 +84,6 @@ pub fn Forecast.new(take stream: Stream) -> Forecast {
       }
     }
 
-    prove forecast.is_exact_for(old stream)
     if ahead < outlook_seconds or not forecast.is_decided(stream) { continue }
     if forecast.losses_in.any(loss => loss is not none) { break }
     if stream.is_keeping_up() {
@@ -101,6 +97,7 @@ pub fn Forecast.new(take stream: Stream) -> Forecast {
 }
 
 // By now every pause and timeout is long over, so a partition that's keeping up always will.
+// That's only tested, so neither the first loss nor `is_safe` rests on it.
 fn Forecast.is_decided(self, stream: Stream) -> Bool {
   stream.indexes()
     .all(index => @losses_in[index] is not none or stream.partitions[index].backlog() == 0)
@@ -110,10 +107,10 @@ pub data Loss { partition: Size, seconds: Size }
 
 pub fn Forecast.first_loss(self) -> Loss? {
   claim (result is none) == every loss in @losses_in { loss is none }
-  claim if result is some(first) {
-    @losses_in.get(first.partition) == some(some(first.seconds)) and every loss in @losses_in {
-      if loss is some(other) { first.seconds <= other }
-    }
+  claim if result is some(first) { @losses_in.get(first.partition) == some(some(first.seconds)) }
+
+  claim every loss in @losses_in {
+    if loss is some(other) { result is some(first) and first.seconds <= other }
   }
 
   seconds = try @losses_in.filter_map(loss => loss).min()

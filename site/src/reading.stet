@@ -49,6 +49,8 @@ pub fn read_for_a_second(edit partitions: List<Partition>, reader: ReaderId, rat
   prove indexes == range_list(0, partitions.size)
   prove unsorted.sum(index => partitions[index].backlog()) <= waiting_for(partitions, reader)
   turns.sort_by(index => partitions[index].backlog())
+
+  // The needs are in rising order, so if they all fit in the time left, the next fits in its share.
   spec needs = turns.map(index => Int(partitions[index].backlog()))
   prove needs.sum() == turns.sum(index => partitions[index].backlog())
   prove needs.sum() == unsorted.sum(index => partitions[index].backlog())
@@ -96,6 +98,4 @@ proof fn least_fits_an_equal_share(needs: [Int], time: Int) {
   require needs.size > 0 and needs.sum() <= time
   require every need in needs { 0 <= needs[0] <= need }
   claim needs[0] <= time / needs.size
-
-  prove needs[0] * needs.size <= needs.sum()
 }

@@ -144,11 +144,7 @@ pub fn Stream.run(edit self, seconds: Size) {
   claim @second == old @second + seconds
 
   arrivals = @traffic.batches(@partitions.size)
-  for _ in 0..seconds {
-    invariant every reader in @readers { (old @readers).has(reader) }
-
-    @run_one_second(arrivals)
-  }
+  for _ in 0..seconds { @run_one_second(arrivals) }
 }
 
 // Messages arrive, then they're read, and then the oldest expire.
@@ -389,6 +385,11 @@ fn Stream.regroup(
   @readers.retain(reader => reader.is_alive())
   @readers.retain(reader => leaving != reader.id)
   for _ in 0..joining {
+    invariant every reader in @readers { reader.id < @next_id }
+    invariant every later in 0..@readers.size {
+      every earlier in 0..later { @readers[earlier].id < @readers[later].id }
+    }
+
     @readers.push(Reader { id: @next_id })
     @next_id += 1
   }

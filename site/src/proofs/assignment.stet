@@ -62,8 +62,6 @@ proof fn tallies_add_up(owners: [ReaderId?], readers: [ReaderId]) {
   if readers.last() is some(last) {
     rest = readers[..readers.size - 1]
     tallies_add_up(owners, rest)
-    prove owners.count(owner => is_member(owner, readers))
-      == owners.count(owner => is_member(owner, rest)) + tally(owners, last)
   }
 }
 
@@ -87,8 +85,6 @@ proof fn what_stays_is_not_moved(before: [ReaderId?], after: [ReaderId?], reader
 
   tallies_add_up(stayers(before, after), readers)
   tallies_add_up(after, readers)
-  prove stayers(before, after).count(owner => is_member(owner, readers))
-    == range_list(0, before.size).count(index => before.get(index) == after.get(index))
 }
 
 proof fn took_nothing_if_fuller(
@@ -103,10 +99,6 @@ proof fn took_nothing_if_fuller(
   claim if tally(after, reader) > tally(after, giver) {
     tally(after, reader) <= tally(before, reader)
   }
-
-  tally_is_at_most(before, after, giver)
-  prove any index, owner in before { owner == giver and after[index] != giver }
-  tally_is_at_most(after, before, reader)
 }
 
 // A rival can only let a giver keep one more by leaving another reader one fewer. That reader isn't
