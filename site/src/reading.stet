@@ -34,7 +34,7 @@ pub fn read_for_a_second(edit partitions: List<Partition>, reader: ReaderId, rat
 
   claim every index, now in partitions {
     was = (old partitions)[index]
-    was_only_read(was, now) and now.reads() - was.reads() <= rate
+    was_only_read(was, now) and now.saved == was.saved and now.reads() - was.reads() <= rate
   }
 
   // If it has time for all that's waiting, no way of sharing that time leaves any behind.
@@ -67,7 +67,9 @@ pub fn read_for_a_second(edit partitions: List<Partition>, reader: ReaderId, rat
   for done, index in turns {
     invariant every at, now in partitions {
       was = (old partitions)[at]
-      was_only_read(was, now) and now.reads() - was.reads() <= rate - left
+      was_only_read(was, now)
+        and now.saved == was.saved
+        and now.reads() - was.reads() <= rate - left
     }
 
     invariant if has_time { needs[done..].sum() <= left }

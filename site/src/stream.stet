@@ -158,12 +158,14 @@ fn Stream.run_one_second(edit self, arrivals: [Batch]) {
 
   // However many readers there are, no partition is read faster than one of them can read. And a
   // living reader's place only moves by what it reads or what expires, even through a handover.
+  // If it saves, it saves that place.
   claim every index, now in @partitions {
     was = (old @partitions)[index]
     reads = now.reads() - was.reads()
     0 <= reads <= @settings.read_rate
       and if has_living_reader(was, old @readers) {
         now.position == max(was.position + reads, now.oldest)
+          and (now.saved == was.saved or was.position + reads <= now.saved <= now.position)
       }
   }
 
@@ -234,6 +236,7 @@ fn Stream.let_readers_read(edit self) {
     was = (old @partitions)[index]
     reading.was_only_read(was, now)
       and now.reads() - was.reads() <= @settings.read_rate
+      and (now.saved == was.saved or now.saved == now.position)
       and (has_living_reader(was, @readers) or identical(now, was))
   }
 
@@ -250,6 +253,7 @@ fn Stream.let_readers_read(edit self) {
       was = (old @partitions)[index]
       reading.was_only_read(was, now)
         and now.reads() - was.reads() <= @settings.read_rate
+        and (now.saved == was.saved or now.saved == now.position)
         and (has_living_reader(was, @readers[..done]) or identical(now, was))
     }
 
@@ -318,6 +322,10 @@ pub fn Stream.kill(edit self, id: ReaderId) {
     after.reader == before.reader
       and after.saved == before.saved
       and (not was_alive or before.reader != id or after.position == max(after.saved, after.oldest))
+  }
+
+  claim every index, was in old @partitions {
+    was.reader == id or identical(@partitions[index], was)
   }
 
   at = @readers.find_where(reader => reader.id == id and reader.is_alive()) else return
