@@ -23,28 +23,61 @@ Pick one of the five lessons along the top and follow its blue button, or take o
 
 ## The rules, and how each is checked
 
-**A partition never has two readers at once.** A partition has room for one reader's name. It's
-proved that no two readers share a name, that the name is always a current member's, and that
-anyone else who tries to read gets nothing.
+The proofs are about the simulation and the advice, for calls that return. That the page calls them
+with the right values, and what it draws and says, is only tested.
+
+**A partition never has two readers at once.** A partition has room for one reader's name.
+
+- Proved: no two readers share a name, the name is always a current member's, and anyone else who
+  tries to read gets nothing. No partition is read faster than one reader can read, and a reader
+  skips no message that's still kept.
+- Only tested: how a reader that's short of time shares it out, and how long a pause lasts.
 
 **A new reader starts from the last saved position,** or from the oldest message if that position
-has expired. That's proved for a join, a stop, a timeout and a new partition. It's also proved that
-killing a reader saves nothing, and that a rebalance saves only for the readers that it's told are
-alive. That it's told the right ones, and that a dead reader reads nothing, is only tested.
+has expired.
 
-**Messages that expire unread are counted exactly.** It's proved that every message in a partition
-is counted once, as read, lost or still unread, and that an expiry adds to the lost just those
-dropped messages that nobody had read. A test compares the counts with a model that follows every
-message. That each message reaches exactly one partition is only tested.
+- Proved: that holds for a join, a stop, a timeout and a new partition. The last save is the place
+  that a living reader had reached when it let go, or what a dead one had saved before it died. A
+  dead reader neither reads nor saves, never comes back, and is dropped when its time is up.
+- Only tested: that readers save at the set interval, and how far back a rewind goes.
+
+**Messages that expire unread are counted exactly.**
+
+- Proved: each second, the partitions get as many messages as the keys send. Each message is counted
+  once, as read, lost or still unread. A second expires just the messages that have been kept for
+  the set time, and adds to the lost just those that nobody had read, even if a reader times out in
+  it. No command, such as a join, a stop, a kill or a rewind, changes the lost count.
+- Only tested: the keys' rates, and how much of a backlog is each key's. Two models that follow
+  every message, of a partition and of the whole stream, check the counts as well.
 
 **Adding readers is never advised when the backlog comes from one partition that already has its
-own reader.** That's proved of the advice's finding and its button. So is that it never asks for
-more readers than there are partitions. That it does advise readers when they'd help is only
-tested, as are its wording and the lessons' buttons.
+own reader.**
 
-A new assignment is proved to be even, and to move nothing if nothing has to move. That it takes
-the fewest moves is tested against a search of every assignment, for up to six partitions and four
-readers. The countdown is tested against what then happens. What the page draws is only tested.
+- Proved: that holds for the advice's finding and its button, and the advice only gives that reason
+  when it's true. It never asks for more readers than there are partitions.
+- Only tested: the lessons' buttons.
+
+**Otherwise, readers are advised when they'd help,** unless a dead reader still holds a partition, a
+partition is too much for any one reader, or keeping messages longer would save them all.
+
+- Proved: if a loss is coming, the advice never just says that the readers will catch up when its
+  trial runs show that more of them would lose less. When it asks for readers on those grounds, it
+  asks for the fewest that lose the least.
+- Only tested: that the trial runs match what then happens, that readers are advised when one is
+  sent too much, and the other remedies. The tests cover steady load, and the time after a surge.
+
+**The countdown is exact, and "Safe" means that nothing will be lost,** if nothing is changed.
+
+- Proved: the first loss is found if it's within 15 minutes, and every countdown ends at the very
+  second of its loss. A stream that's called safe never loses a message, however long it runs.
+- Only tested: that a partition with no countdown loses nothing in 15 minutes while another has one,
+  that a stream whose backlog clears without a loss is called safe, and the forecast of the backlog.
+
+**A rebalance moves as few partitions as it can.**
+
+- Proved, for any number of partitions and readers: the new assignment is even, and no even one
+  takes fewer moves.
+- Only tested: what the log says of the moves.
 
 ## What I decided where the brief is silent
 
@@ -73,7 +106,8 @@ It's all in site/src. These files have the rules, and no state or views:
 | stream, command | The whole simulation, and what can be done to it |
 | forecast, advice | The countdown, and the diagnosis |
 
-session.stet has the page's state, and app.stet lays out the views.
+session.stet has the page's state, and app.stet lays out the views. The longer lemmas are in
+site/src/proofs.
 
 Of Stet's parts, it uses the look, icons, data_table, tabs, menus, tooltips, dialog and shortcuts.
 It leaves out toasts, because a presenter needs the last event to stay on screen while explaining it.
