@@ -57,8 +57,9 @@ own reader.**
   when it's true. It never asks for more readers than there are partitions.
 - Only tested: the lessons' buttons.
 
-**Otherwise, readers are advised when they'd help,** unless a dead reader still holds a partition, a
-partition is too much for any one reader, or keeping messages longer would save them all.
+**Otherwise, readers are advised when one is sent too much, or when more would lose fewer
+messages.** The exceptions are when a dead reader still holds a partition, a partition is too much
+for any one reader, or keeping messages longer would save them all.
 
 - Proved: if a loss is coming, the advice never just says that the readers will catch up when its
   trial runs show that more of them would lose less. When it asks for readers on those grounds, it
