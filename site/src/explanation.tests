@@ -31,3 +31,31 @@ test "a loss that goes on for longer than the advice looks ahead isn't given as 
     == "Each reader can read more than it's sent, but 28,800 messages will expire in the next"
       + " 15 minutes. With the partitions shared out, 408 would."
 }
+
+// Reads the count that a text gives just after some words, in which "none" is 0.
+fn count_after(text: Str, words: Str) -> Int? {
+  (word, _) = (try text.cut_text(words).1).cut(' ')
+  if word == "none" { 0 } else { word.replace(",", "").to_int() }
+}
+
+type FewReaders = Int where 1 <= it <= 3
+type SpareRate = Int where 1 <= it <= 12
+type SurgeMinutes = Int where 4 <= it <= 12
+
+test "each loss that the advice foretells is what's lost in the time that it speaks of" (
+  readers: FewReaders,
+  spare: SpareRate,
+  surge: SurgeMinutes,
+) {
+  set_time_limit(120s)
+  var stream = after_surge(readers, 300, 60 * surge)
+  loads = stream.readers.map(reader => advice.load_on(stream, reader.id))
+  stream.settings.read_rate = (loads.max() else panic("there are readers")) + spare
+  detail = detail_for(stream)
+  remedy = advice.advise(stream, true).remedy else panic("more readers would lose less")
+
+  // A sentence that names no time speaks of all time, for which an hour has to do.
+  seconds = 60 * (count_after(detail, "in the next ") else 60)
+  expect count_after(detail, "but ") == lost_within(stream, seconds)
+  expect count_after(detail, "shared out, ") == lost_within(remedy.tried_on(stream), seconds)
+}
