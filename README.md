@@ -59,7 +59,8 @@ own reader.**
 
 **Otherwise, readers are advised when one is sent too much, or when more would lose fewer
 messages.** The exceptions are when a dead reader still holds a partition, a partition is too much
-for any one reader, or keeping messages longer would save them all.
+for any one reader, or keeping messages longer would lose none. The advice, like the countdown,
+counts only what's lost in the next 15 minutes.
 
 - Proved: if a loss is coming, the advice never just says that the readers will catch up when its
   trial runs show that more of them would lose less. When it asks for readers on those grounds, it
@@ -85,7 +86,8 @@ for any one reader, or keeping messages longer would save them all.
 - The backlog "comes from" a partition if more than half of it is there. A partition has its "own
   reader" if that reader holds no other.
 - If the readers have time to spare but would catch up too late, the advice is to keep messages for
-  longer, provided that saves them all. Otherwise it's to add the fewest readers that lose the least.
+  longer, provided that none is then lost in the next 15 minutes. Otherwise it's to add the fewest
+  readers that lose the least in that time.
 - Time moves in whole seconds, and rates are steady. So the countdown is exact, if nothing is
   changed. It looks 15 minutes ahead.
 - A partition that moves or is rewound pauses for 3 seconds. A killed reader keeps its partitions

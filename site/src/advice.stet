@@ -12,6 +12,7 @@ pub type Finding =
   | no_readers
   | dead_reader(ReaderId)
   | too_few_readers(fullest: ReaderId)
+  // Both losses are counted as far as the forecast's horizon, and more may follow.
   | catching_up_too_late(lost: Int, lost_with_more: Int)
   | overloaded_key(Key)
   | too_few_partitions(busiest: Size)
@@ -226,6 +227,7 @@ fn partitions_needed(stream: Stream) -> Size? {
 }
 
 // A backlog that's shrinking can still lose its oldest messages, unless they're kept for longer.
+// It's enough if no loss is then in sight, since one that's further off gets its own advice later.
 // While any reader is full, that would only put the loss off.
 fn more_time(stream: Stream, is_loss_coming: Bool) -> Command? {
   claim result is none | some(:set_retention(_))

@@ -1,7 +1,7 @@
 // Puts advice into words.
 import ./advice { Finding }
 import ./command { Command }
-import ./forecast { Forecast }
+import ./forecast { Forecast, horizon_seconds }
 import ./stream { Stream }
 import ./traffic { Key }
 import ./wording
@@ -29,8 +29,8 @@ pub fn explain(finding: Finding, stream: Stream, outlook: Forecast) -> Explanati
     )
     :catching_up_too_late(lost, lost_with_more) => (
       "More readers will help",
-      "Each reader can read more than it's sent, but {wording.messages(lost)} will expire before they"
-        + " catch up. With the partitions shared out,"
+      "Each reader can read more than it's sent, but {wording.messages(lost)} will expire in the"
+        + " next {horizon_seconds / 60} minutes. With the partitions shared out,"
         + " {if lost_with_more == 0 { "none" } else { lost_with_more.with_commas() }} would.",
     )
     :overloaded_key(sender) => (

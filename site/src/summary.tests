@@ -75,8 +75,8 @@ test "readers are advised when a surge has left more than can be read in time" {
   // P2 got 20 × 844 and P5 got 20 × 836. Reader 3 has time for 320 × 50 of each.
   expect tab.texts(css(".verdict h2, .verdict p")) == [
     "More readers will help",
-    "Each reader can read more than it's sent, but 1,600 messages will expire before they catch up."
-      + " With the partitions shared out, none would.",
+    "Each reader can read more than it's sent, but 1,600 messages will expire in the next 15"
+      + " minutes. With the partitions shared out, none would.",
   ]
   tab.click("Add 3 readers")
   expect tab.texts(role(:timer)) == ["Safe"]
