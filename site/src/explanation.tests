@@ -59,3 +59,17 @@ test "each loss that the advice foretells is what's lost in the time that it spe
   expect count_after(detail, "but ") == lost_within(stream, seconds)
   expect count_after(detail, "shared out, ") == lost_within(remedy.tried_on(stream), seconds)
 }
+
+test "a loss in another partition isn't put down to the one that has most of the backlog" {
+  var stream = Command.set_flood_rate(50).tried_on(settled(3))
+  for sender in [Key.acme, Key.birch] { stream.traffic.flooded.add(sender) }
+  stream.run(600)
+  stream.add_readers(1)
+
+  // P0 now has its own reader, and is safe. Reader 2 has P1's 82 a second, and P4's 40.
+  expect Forecast(stream).losses_in[..2] == [none, 1]
+  expect detail_for(stream)
+    == "Most of the backlog is in P0, whose reader has 10 a second to spare for it. Meanwhile,"
+      + " reader 2 is sent 122 messages a second and can read 100. Messages will still expire"
+      + " unread, first in P1."
+}
