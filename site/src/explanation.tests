@@ -73,3 +73,28 @@ test "a loss in another partition isn't put down to the one that has most of the
       + " reader 2 is sent 122 messages a second and can read 100. Messages will still expire"
       + " unread, first in P1."
 }
+
+type SomeReaders = Int where 1 <= it <= 6
+type SlowRate = Int where 40 <= it <= 90
+type Lane = Int where 0 <= it <= 5
+
+test "whatever else it says, the advice tells of an overload, and of where a loss will be" (
+  readers: SomeReaders,
+  rate: SlowRate,
+  rewound: Lane,
+) {
+  set_time_limit(120s)
+  var stream = settled(readers)
+  stream.settings.read_rate = rate
+  stream.settings.retention = 30
+  stream.rewind(30, only: rewound)
+  detail = detail_for(stream)
+  is_overloaded = stream.readers.any(
+    reader => stream.held_by(reader.id).sum(index => stream.inflow(index)) >= rate
+  )
+  expect detail.contains("can read {rate}") == is_overloaded
+  if detail.contains("expire unread") {
+    expect count_after(detail.replace(".", " "), "first in P")
+      == Forecast(stream).first_loss().map(loss => Int(loss.partition))
+  }
+}
