@@ -198,7 +198,8 @@ pub fn has_own_reader(stream: Stream, index: Size) -> Bool {
   true
 }
 
-fn full_reader(stream: Stream) -> ReaderId? {
+// Returns the reader that's sent the most, if that's too much for it.
+pub fn full_reader(stream: Stream) -> ReaderId? {
   fullest = try stream.readers.max_by(reader => load_on(stream, reader.id))
   if is_too_much(stream, load_on(stream, fullest.id)) { fullest.id } else { none }
 }

@@ -2,6 +2,7 @@
 import ./advice { Finding }
 import ./command { Command }
 import ./forecast { Forecast, horizon_seconds }
+import ./partition { ReaderId }
 import ./stream { Stream }
 import ./traffic { Key }
 import ./wording
@@ -24,8 +25,8 @@ pub fn explain(finding: Finding, stream: Stream, outlook: Forecast) -> Explanati
     )
     :too_few_readers(reader) => (
       "More readers will help",
-      "Reader {reader} is sent {advice.load_on(stream, reader)} messages a second and can read"
-        + " {stream.settings.read_rate}. They come from several partitions, which can be shared out.",
+      "Reader {reader} {about_load(stream, reader)} They come from several partitions, which can be"
+        + " shared out.",
     )
     :catching_up_too_late(lost, lost_with_more) => (
       "More readers will help",
@@ -49,11 +50,17 @@ pub fn explain(finding: Finding, stream: Stream, outlook: Forecast) -> Explanati
       "P{index} already has its own reader. Another can't help it",
       "Most of the backlog is in P{index}, whose reader has"
         + " {stream.settings.read_rate - stream.inflow(index)} a second to spare for it."
+        + note_on_full_reader(stream)
         + note_on_clearing(outlook),
     )
   }
 
   Explanation { title, detail }
+}
+
+fn about_load(stream: Stream, reader: ReaderId) -> Text {
+  "is sent {advice.load_on(stream, reader)} messages a second and can read"
+    + " {stream.settings.read_rate}."
 }
 
 fn about_full(stream: Stream, index: Size) -> Text {
@@ -76,8 +83,16 @@ fn note_on_idle(stream: Stream) -> Text {
   }
 }
 
+fn note_on_full_reader(stream: Stream) -> Text {
+  reader = advice.full_reader(stream) else return ""
+  " Meanwhile, reader {reader} {about_load(stream, reader)}"
+}
+
 fn note_on_clearing(outlook: Forecast) -> Text {
-  if outlook.first_loss() is not none { return " Even so, some messages will expire unread." }
+  if outlook.first_loss() is some(loss) {
+    return " Messages will still expire unread, first in P{loss.partition}."
+  }
+
   seconds = outlook.clears_in() else return ""
   " The backlog will be gone in {wording.clock(seconds)}."
 }
