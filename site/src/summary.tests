@@ -84,3 +84,19 @@ test "readers are advised when a surge has left more than can be read in time" {
   // P2 has just over half of the backlog.
   expect tab.is_visible("P2 already has its own reader. Another can't help it")
 }
+
+test "a second countdown doesn't skip its last second" {
+  set_time_limit(120s)
+  tab = open_paused()
+  for id in 1..=3 { tab.click("Stop reader {id}") }
+  tab.type("Messages are kept for", "30")
+  step(tab, 1)
+  lost = totals(tab)[1]
+
+  // The oldest message is now unread, and has ten seconds more.
+  tab.type("Messages are kept for", "40")
+  step(tab, 10)
+  expect tab.texts(role(:timer)) == ["0:01"] and totals(tab)[1] == lost
+  step(tab, 1)
+  expect tab.texts(role(:timer)) == ["0:00"] and totals(tab)[1] != lost
+}
