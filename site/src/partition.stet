@@ -40,6 +40,9 @@ pub fn Partition.backlog(self) -> Size { @end - @position }
 
 pub fn Partition.unread(self) -> Size { @end - @first_unread }
 
+// Whether any message expired unread in the second that has just ended.
+pub fn Partition.has_just_lost(self) -> Bool { @lost > 0 and @first_unread == @oldest }
+
 pub spec fn Partition.reads(self) -> Int { @delivered + @repeated }
 
 // No message has arrived, been read, expired or been lost since it was `before`.
@@ -47,6 +50,7 @@ pub spec fn Partition.has_same_messages(self, before: Partition) -> Bool {
   identical(@batches, before.batches)
     and (@oldest, @first_unread, @end) == (before.oldest, before.first_unread, before.end)
     and (@delivered, @repeated, @lost) == (before.delivered, before.repeated, before.lost)
+    and @has_just_lost() == before.has_just_lost()
 }
 
 // The same goes for every partition, and any that's new has never had a message.
@@ -77,6 +81,7 @@ pub spec fn Partition.is_a_second_older(
   @batches == ([arrival] + before.batches)[..min(retention, before.batches.size + 1)]
     and @end == before.end + arrival.size
     and @lost - before.lost == range_list(before.oldest, @oldest).count(n => n >= never_read_from)
+    and @has_just_lost() == (@lost > before.lost)
 }
 
 pub spec fn Partition.is_after_arrival(self, before: Partition, batch: Batch) -> Bool {
@@ -91,6 +96,7 @@ pub spec fn Partition.is_after_aging(self, before: Partition, retention: Size) -
   @batches == before.batches[..min(retention, before.batches.size)]
     and @lost - before.lost
       == range_list(before.oldest, @oldest).count(n => n >= before.first_unread)
+    and @has_just_lost() == (@lost > before.lost)
     and (@position, @first_unread)
       == (max(before.position, @oldest), max(before.first_unread, @oldest))
     and @pause_left == max(before.pause_left - 1, 0)
