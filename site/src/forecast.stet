@@ -119,7 +119,7 @@ pub fn Forecast.first_loss(self) -> Loss? {
 
 // Whether a partition's countdown has run out, and it's still losing messages.
 pub fn Forecast.is_losing(self, stream: Stream, index: Size) -> Bool {
-  @losses_in[index] == 1 and stream.partitions[index].has_just_lost()
+  @losses_in[index] == 1 and stream.partitions[index].has_just_lost
 }
 
 pub fn Forecast.clears_in(self) -> Int? { @backlogs.find(0).map(index => index + 1) }

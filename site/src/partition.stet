@@ -24,6 +24,8 @@ pub type Partition {
   pub readonly delivered: Size = 0,
   pub readonly repeated: Size = 0,
   pub readonly lost: Size = 0,
+  // Whether any message expired unread in the second that has just ended.
+  pub readonly has_just_lost: Bool = false,
 }
   // The saved position may be older than the oldest message, since messages expire regardless.
   claim max(@oldest, @saved) <= @position <= @first_unread <= @end
@@ -40,9 +42,6 @@ pub fn Partition.backlog(self) -> Size { @end - @position }
 
 pub fn Partition.unread(self) -> Size { @end - @first_unread }
 
-// Whether any message expired unread in the second that has just ended.
-pub fn Partition.has_just_lost(self) -> Bool { @lost > 0 and @first_unread == @oldest }
-
 pub spec fn Partition.reads(self) -> Int { @delivered + @repeated }
 
 // No message has arrived, been read, expired or been lost since it was `before`.
@@ -50,7 +49,7 @@ pub spec fn Partition.has_same_messages(self, before: Partition) -> Bool {
   identical(@batches, before.batches)
     and (@oldest, @first_unread, @end) == (before.oldest, before.first_unread, before.end)
     and (@delivered, @repeated, @lost) == (before.delivered, before.repeated, before.lost)
-    and @has_just_lost() == before.has_just_lost()
+    and @has_just_lost == before.has_just_lost
 }
 
 // The same goes for every partition, and any that's new has never had a message.
@@ -81,7 +80,7 @@ pub spec fn Partition.is_a_second_older(
   @batches == ([arrival] + before.batches)[..min(retention, before.batches.size + 1)]
     and @end == before.end + arrival.size
     and @lost - before.lost == range_list(before.oldest, @oldest).count(n => n >= never_read_from)
-    and @has_just_lost() == (@lost > before.lost)
+    and @has_just_lost == (@lost > before.lost)
 }
 
 pub spec fn Partition.is_after_arrival(self, before: Partition, batch: Batch) -> Bool {
@@ -96,7 +95,7 @@ pub spec fn Partition.is_after_aging(self, before: Partition, retention: Size) -
   @batches == before.batches[..min(retention, before.batches.size)]
     and @lost - before.lost
       == range_list(before.oldest, @oldest).count(n => n >= before.first_unread)
-    and @has_just_lost() == (@lost > before.lost)
+    and @has_just_lost == (@lost > before.lost)
     and (@position, @first_unread)
       == (max(before.position, @oldest), max(before.first_unread, @oldest))
     and @pause_left == max(before.pause_left - 1, 0)
@@ -141,6 +140,7 @@ pub fn Partition.expire(edit self, retention: Size) {
   // What's lost is each dropped message that nobody had read, and no other.
   claim @lost - old @lost == range_list(old @oldest, @oldest).count(n => n >= old @first_unread)
 
+  @has_just_lost = false
   if @batches.size <= retention { return }
   @oldest += @batches[retention..].sum(batch => batch.size)
   @batches.truncate(retention)
@@ -148,6 +148,7 @@ pub fn Partition.expire(edit self, retention: Size) {
   if @first_unread < @oldest {
     @lost += @oldest - @first_unread
     @first_unread = @oldest
+    @has_just_lost = true
   }
 }
 
