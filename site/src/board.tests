@@ -99,3 +99,15 @@ test "a lane draws its saved position, and each kind of message in its own color
   expect tab.attribute(css(".lane:last-child .layer-repeat"), "d")
     == "M1 0V-36h.75V0zM2 0V-36h.75V0zM3 0V-36h.75V0z"
 }
+
+test "a killed reader isn't said to have saved work that has merely expired" {
+  tab = open_paused()
+  tab.click("Add reader")
+  tab.type("Messages are kept for", "30")
+  step(tab, 3)
+
+  // Reader 1 has only P0. It has read 300 since 3:00, each just before it expired.
+  tab.click("Kill reader 1")
+  expect tab.texts(css(".latest"))
+    == ["3:03 Reader 1 was killed. What it hadn't saved has expired, so none is read again."]
+}
