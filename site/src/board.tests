@@ -45,7 +45,7 @@ test "a killed reader's partitions wait for the timeout, and start again from th
   tab = open_paused()
   step(tab, 4)
   tab.click("Kill reader 2")
-  expect tab.has_text(css(".latest"), "The 288 messages that it read")
+  expect tab.has_text(css(".latest"), "killed. 288 messages that it read")
   step(tab, 5)
   expect tab.texts(css(".dead .load")) == ["Dead, times out in 1 s"]
   expect tab.count(css(".stall", text: "Held by reader 2, which is dead")) == 2

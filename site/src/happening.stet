@@ -8,7 +8,8 @@ pub data Rebalance { moves: List<Move>, paused: Size, moves_if_dealt: Size }
 pub type Happening =
   | joined(count: Size)
   | stopped(ReaderId)
-  | killed(reader: ReaderId, unsaved: Int)
+  // Unsaved messages that have expired can't be put back.
+  | killed(reader: ReaderId, had_saved: Bool, put_back: Int)
   | dropped(ReaderId)
   | rebalanced(Rebalance)
   | rewound(messages: Int)

@@ -330,12 +330,13 @@ pub fn Stream.kill(edit self, id: ReaderId) {
 
   at = @readers.find_where(reader => reader.id == id and reader.is_alive()) else return
   @readers[at].times_out_at = @second + timeout_seconds
+  had_saved = @partitions.all(lane => lane.reader != id or lane.saved == lane.position)
   backlog_before = @backlog()
   for edit lane in @partitions {
     if lane.reader == id { lane.return_to_saved() }
   }
 
-  @note(:killed(id, @backlog() - backlog_before))
+  @note(:killed(id, had_saved, @backlog() - backlog_before))
 }
 
 // Rewinds the saved position of one partition, or of them all.

@@ -21,8 +21,10 @@ pub fn describe(what: Happening) -> Text {
   match what {
     :joined(count) => "{count.with_noun("reader", "readers")} joined."
     :stopped(reader) => "Reader {reader} saved its positions and left."
-    :killed(reader, 0) => "Reader {reader} was killed, with nothing unsaved."
-    :killed(reader, unsaved) => "Reader {reader} was killed. The {messages(unsaved)} that it read after its last save went back into the backlog."
+    :killed(reader, true, _) => "Reader {reader} was killed, with nothing unsaved."
+    :killed(reader, false, 0) =>
+      "Reader {reader} was killed. What it hadn't saved has expired, so none is read again."
+    :killed(reader, false, put_back) => "Reader {reader} was killed. {messages(put_back)} that it read after its last save went back into the backlog."
     :dropped(reader) => "Reader {reader} didn't answer, and was dropped from the group."
     :rebalanced(rebalance) => describe_rebalance(rebalance)
     :rewound(count) => "A rewind put {messages(count)} back into the backlog."
