@@ -1,4 +1,4 @@
-import test_tabs { css }
+import test_tabs { css, role, wait }
 import ./helpers { open_paused, step }
 
 expect axis_top(0) == 100 and axis_top(2000) == 3000 and axis_top(5280) == 10_000
@@ -39,4 +39,13 @@ test "the chart of group sizes tells what's lost from what's waiting" with test_
   // Only 30 × 160 of the 15,840 would still be there.
   expect tab.attribute(css(".now .column"), "title") == "4,800 waiting, 11,040 lost"
   expect tab.attribute(css(".now .lost"), "style") == "height: {11_040 * 85 / 34_080}%;"
+}
+
+test "the keyboard can find out how much of a column is lost" with test_tabs {
+  tab = open_paused()
+  tab.type("Messages are kept for", "30")
+  tab.focus("Kill reader 3")
+  for _ in 0..3 { tab.press("tab") }
+  wait(1s)
+  expect tab.texts(role(:tooltip)) == ["4,800 waiting, 11,040 lost"]
 }
