@@ -45,3 +45,15 @@ test "random use never breaks the page" {
   tab.click("Pause")
   tab.run_random_steps(60)
 }
+
+test "nothing is told only to someone who points at it" {
+  tab = open_tab("/")
+  tab.click("Pause")
+  for topic in ["Keys", "Positions", "Log"] {
+    tab.click(topic)
+
+    // A title shows only under the pointer, and a tip also shows where the focus is.
+    expect tab.count(css("[title]")) == 0 and tab.count(css("[data-tip]")) > 0
+    expect tab.count(css("[data-tip]:not(button, [tabindex='0'])")) == 0
+  }
+}
