@@ -34,11 +34,12 @@ view Column(outcome: Outcome, tallest: Int) {
   live is_now = outcome.readers == session.current.living_readers().size
   live idle = outcome.readers - session.current.partitions.size
 
-  <li class.now={@is_now}>
-    <div
-      class="column"
-      title="{outcome.backlog.with_commas()} waiting, {outcome.lost.with_commas()} lost"
-    >
+  <li
+    class.now={@is_now}
+    tabindex="0"
+    data-tip="{outcome.backlog.with_commas()} waiting, {outcome.lost.with_commas()} lost"
+  >
+    <div class="column">
       <span class="amount">{wording.rounded(outcome.backlog + outcome.lost)}</span>
       <i class="lost" style.height="{outcome.lost * 85 / tallest}%"></i>
       <i class="waiting" style.height="{outcome.backlog * 85 / tallest}%"></i>

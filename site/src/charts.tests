@@ -37,7 +37,7 @@ test "the chart of group sizes tells what's lost from what's waiting" with test_
   tab.type("Messages are kept for", "30")
 
   // Only 30 × 160 of the 15,840 would still be there.
-  expect tab.attribute(css(".now .column"), "title") == "4,800 waiting, 11,040 lost"
+  expect tab.attribute(css(".now"), "data-tip") == "4,800 waiting, 11,040 lost"
   expect tab.attribute(css(".now .lost"), "style") == "height: {11_040 * 85 / 34_080}%;"
 }
 
