@@ -37,9 +37,28 @@ spec fn is_source_with_own_reader(stream: Stream, index: Size) -> Bool {
     }
 }
 
+// One reader, with nothing else to do, would never get ahead of this partition.
+spec fn outruns_a_reader(stream: Stream, index: Size) -> Bool {
+  index < stream.partitions.size and stream.inflow(index) >= stream.settings.read_rate
+}
+
+// Each of these findings tells the user that more readers won't clear a partition.
+spec fn is_fair_to_readers(finding: Finding, stream: Stream) -> Bool {
+  match finding {
+    :overloaded_key(sender) => outruns_a_reader(stream, sender.home(stream.partitions.size))
+    :too_few_partitions(index) | :slow_readers(index) => outruns_a_reader(stream, index)
+    else => true
+  }
+}
+
 pub fn advise(stream: Stream, is_loss_coming: Bool) -> Advice {
   claim every index in 0..stream.partitions.size {
     if is_source_with_own_reader(stream, index) { not asks_for_readers(result) }
+  }
+
+  // Nor are they advised for a flood that one reader can't match, however small its backlog is yet.
+  claim every index in 0..stream.partitions.size {
+    if outruns_a_reader(stream, index) { stream.readers.is_empty() or not asks_for_readers(result) }
   }
 
   // Nobody is told to pay for a reader that would sit idle.
@@ -53,6 +72,11 @@ pub fn advise(stream: Stream, is_loss_coming: Bool) -> Advice {
   }
 
   // Nor are they put off with a reason that isn't true.
+  claim is_fair_to_readers(result.finding, stream)
+  claim if result.finding is :dead_reader(id) {
+    stream.readers.any(reader => reader.id == id and not reader.is_alive())
+  }
+
   claim if result.finding is :keeping_up { stream.backlog() == 0 }
   claim if result.finding is :one_partition_behind(index) {
     index < stream.partitions.size and is_source_with_own_reader(stream, index)
@@ -137,14 +161,14 @@ pub fn load_on(stream: Stream, reader: ReaderId) -> Int {
   stream.held_by(reader).sum(index => stream.inflow(index))
 }
 
-// A key is overloaded if it's too much for a reader by itself, or if its partition is too much and
-// the key sends at least twice the average.
+// A key is overloaded if its partition is too much for a reader, and the key either is too much by
+// itself or sends at least twice the average.
 pub fn is_overloaded(stream: Stream, sender: Key) -> Bool {
   if stream.traffic.split.has(sender) { return false }
   rate = stream.traffic.rate(sender)
   stands_out = rate * Key.all.size >= 2 * stream.traffic.total_rate()
   is_home_full = is_too_much(stream, stream.inflow(sender.home(stream.partitions.size)))
-  is_too_much(stream, rate) or (stands_out and is_home_full)
+  is_home_full and (is_too_much(stream, rate) or stands_out)
 }
 
 // No number of readers helps a partition that's too much for one of them.
@@ -152,6 +176,9 @@ fn advise_on_full_partition(stream: Stream) -> Advice? {
   claim if result is some(advice) {
     not asks_for_readers(advice)
       and advice.finding is :overloaded_key(_) | :too_few_partitions(_) | :slow_readers(_)
+      and is_fair_to_readers(advice.finding, stream)
+  } else {
+    every index in 0..stream.partitions.size { not outruns_a_reader(stream, index) }
   }
 
   busiest = try stream.indexes().max_by(index => stream.inflow(index))
