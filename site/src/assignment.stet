@@ -36,6 +36,15 @@ spec fn move_count(before: [ReaderId?], after: [ReaderId?]) -> Int {
   range_list(0, before.size).count(index => before.get(index) != after.get(index))
 }
 
+// The new assignment is even, and no even one takes fewer moves.
+pub spec fn is_best_after(before: [ReaderId?], after: [ReaderId?], readers: [ReaderId]) -> Bool {
+  is_even(after, readers) and every rival: List<ReaderId?> {
+    if rival.size == before.size and is_complete(rival, readers) and is_even(rival, readers) {
+      move_count(before, after) <= move_count(before, rival)
+    }
+  }
+}
+
 // Returns each partition's next owner, and moves as few partitions as it can.
 pub fn assign(before: [ReaderId?], readers: [ReaderId]) -> List<ReaderId?> {
   proved require are_distinct(readers)

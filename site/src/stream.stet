@@ -1,5 +1,6 @@
 // A stream and its group of readers, simulated a second at a time. Nothing here is random, so
 // running a copy ahead says exactly what will happen.
+import ./assignment
 import ./happening { Entry, Happening }
 import ./partition { Partition, ReaderId, have_same_messages }
 import ./reading { has_caught_up, waiting_for }
@@ -380,6 +381,11 @@ fn Stream.regroup(
   claim new_readers_start_from_saved(old @partitions, @partitions)
   claim @resumes_from_last_saves(old self)
   claim @partitions.size == old @partitions.size + new_partitions
+  claim assignment.is_best_after(
+    (old @partitions).map(lane => lane.reader) + List.filled(new_partitions, none),
+    @partitions.map(lane => lane.reader),
+    @readers.map(reader => reader.id),
+  )
   claim if leaving is none { @readers.size == old @living_readers().size + joining }
   claim every reader in @readers {
     reader.is_alive() and (joining > 0 or (old @readers).has(reader))
