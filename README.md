@@ -11,6 +11,20 @@ It's written in Stet, whose pages are experimental. It has no server, and saves 
     stet prove
     stet release        # writes the site to site/dist
 
+## A question for the owner
+
+**When does the backlog "come from" one partition?** The page takes it to mean that more than half
+of it is there. While that partition has its own reader, no readers are advised, even if another
+partition is losing messages that they would save. The advice then names the reader that's sent too
+much and the partition that will lose, but has no button.
+
+To see it, open Hot key, set "A flood adds" to 50, flood birch, let 10 minutes pass and add a
+reader. P0 has 52% of the backlog, and is safe. P1 loses about 2,000 messages before readers are
+advised, and one more reader would have saved them all.
+
+The alternative is to advise readers whenever they'd save messages in some other partition. That
+would break the brief's "never" as it's read here, so it needs your say.
+
 ## Using it
 
 Pick one of the five lessons along the top and follow its blue button, or take over at any time:
@@ -54,7 +68,9 @@ has expired.
 own reader.**
 
 - Proved: that holds for the advice's finding and its button, and the advice only gives that reason
-  when it's true. It never asks for more readers than there are partitions.
+  when it's true. It never asks for more readers than there are partitions. Nor does it ask for any
+  while a partition is too much for one reader, unless there are none at all. It only blames a key,
+  too few partitions or slow readers when there is such a partition.
 - Only tested: the lessons' buttons.
 
 **Otherwise, readers are advised when one is sent too much, or when more would lose fewer
@@ -73,7 +89,8 @@ counts only what's lost in the next 15 minutes.
 - Proved: the first loss is found if it's within 15 minutes, and every countdown ends at the very
   second of its loss. A stream that's called safe never loses a message, however long it runs.
 - Only tested: that a partition with no countdown loses nothing in 15 minutes while another has one,
-  that a stream whose backlog clears without a loss is called safe, and the forecast of the backlog.
+  that a stream whose backlog clears without a loss is called safe, the forecast of the backlog, and
+  that 0:00 shows only while messages are being lost.
 
 **A rebalance moves as few partitions as it can.**
 
@@ -88,6 +105,12 @@ counts only what's lost in the next 15 minutes.
 - If the readers have time to spare but would catch up too late, the advice is to keep messages for
   longer, provided that none is then lost in the next 15 minutes. Otherwise it's to add the fewest
   readers that lose the least in that time.
+- A rate is "too much" if it's at least what a reader can read, since a reader with no time to spare
+  never recovers from a pause. So there can be advice while the countdown says "Safe".
+- A key that isn't split is "overloaded" if its partition is too much for a reader, and the key
+  either is too much by itself or sends at least twice the average. The advice splits no other key.
+- A rewind counts back from the saved position, so whatever wasn't saved is read again as well.
+- Opening a lesson or starting over discards the stream that's on show, without asking.
 - Time moves in whole seconds, and rates are steady. So the countdown is exact, if nothing is
   changed. It looks 15 minutes ahead.
 - A partition that moves or is rewound pauses for 3 seconds. A killed reader keeps its partitions
