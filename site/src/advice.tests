@@ -1,5 +1,6 @@
 import ./explanation
 import ./helpers { Wait, after_random_surge, played, settled }
+import ./lesson { Lesson }
 import ./traffic { Traffic }
 
 fn advice_for(stream: Stream) -> Advice {
@@ -144,4 +145,48 @@ test "the advice goes as far as the eighth partition, and asks for a rate above 
 
   // P2 is sent exactly 110.
   expect after(6, [:set_traffic(250), :set_read_rate(20)]).remedy == :set_read_rate(120)
+}
+
+fn backlogs(stream: Stream) -> List<Int> { stream.partitions.map(lane => lane.backlog()) }
+
+fn words_for(stream: Stream) -> explanation.Explanation {
+  explanation.explain(advice_for(stream).finding, stream, Forecast(stream))
+}
+
+// Free play, 10 seconds after a reader was added. P0 and P3 have their own readers.
+fn four_readers() -> Stream {
+  var stream = Command.add_readers(1).tried_on(Lesson.free_play.opening().stream)
+  stream.run(10)
+  stream
+}
+
+fn after_flood(take stream: Stream, senders: [Key], seconds: Size) -> Stream {
+  for sender in senders { Command.flood(sender, true).apply(edit stream) }
+  stream.run(seconds)
+  for sender in senders { Command.flood(sender, false).apply(edit stream) }
+  stream
+}
+
+test "a backlog that's in two places calls for no readers if no loss is coming" {
+  var stream = four_readers()
+  for index in [0, 1] { stream.rewind(30, only: index) }
+  expect backlogs(stream) == [1200, 960, 0, 0, 0, 0] and Forecast(stream).is_safe
+  expect advice_for(stream) == Advice { finding: :one_partition_behind(0) }
+  expect words_for(stream).detail.ends_with("The backlog will be gone in 0:41.")
+}
+
+test "a backlog that's in several places is kept for longer, if that saves it all" {
+  var stream = after_flood(four_readers(), [:acme], 300)
+  for index in [1, 2] { stream.rewind(max_retention, only: index) }
+  expect backlogs(stream)[0] == 18_000 and stream.backlog() == 27_120
+  expect advice_for(stream)
+    == Advice { finding: :one_partition_behind(0), remedy: :set_retention(300) }
+}
+
+test "a backlog that's in several places calls for no readers if they'd save nothing" {
+  var stream = after_flood(Command.set_retention(300).tried_on(four_readers()), [:acme], 900)
+  for index in [1, 2] { stream.rewind(max_retention, only: index) }
+  expect backlogs(stream)[0] == 48_000 and stream.backlog() == 70_800
+  expect List.filled_by(7, count => lost_with(stream, count)) == List.filled(7, 18_000)
+  expect advice_for(stream) == Advice { finding: :one_partition_behind(0) }
 }
