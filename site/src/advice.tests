@@ -190,3 +190,30 @@ test "a backlog that's in several places calls for no readers if they'd save not
   expect List.filled_by(7, count => lost_with(stream, count)) == List.filled(7, 18_000)
   expect advice_for(stream) == Advice { finding: :one_partition_behind(0) }
 }
+
+test "a reader is advised if it saves the partition that has just under half of the backlog" {
+  var stream = Command.set_flood_rate(50).tried_on(Lesson.hot_key.opening().stream)
+  Command.flood(:birch, true).apply(edit stream)
+  stream.run(600)
+  stream.add_readers(1)
+  expect backlogs(stream) == [10_800, 9840, 0, 0, 0, 0] and lost_with(stream, 0) == 19_800
+  expect advice_for(stream) == Advice { finding: :too_few_readers(2), remedy: :add_readers(1) }
+  expect words_for(stream).title == "More readers will help"
+  expect words_for(stream).detail
+    .starts_with("Reader 2 is sent 122 messages a second and can read 100.")
+
+  stream.add_readers(1)
+  expect advice_for(stream) == Advice { finding: :one_partition_behind(0) }
+  expect lost_with(stream, 0) == 0
+}
+
+test "a reader is advised if two floods have ended, and it saves some of the smaller backlog" {
+  stream = after_flood(four_readers(), [:acme, :birch], 420)
+  expect backlogs(stream) == [19_200, 18_240, 0, 0, 0, 0]
+  expect advice_for(stream)
+    == Advice { finding: :catching_up_too_late(18_240, 13_440), remedy: :add_readers(1) }
+  expect words_for(stream).title == "More readers will help"
+  expect words_for(stream).detail
+    == "Each reader can read more than it's sent, but 18,240 messages will expire in the next"
+      + " 15 minutes. With the partitions shared out, 13,440 would."
+}

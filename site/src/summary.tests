@@ -85,6 +85,34 @@ test "readers are advised when a surge has left more than can be read in time" {
   expect tab.is_visible("P2 already has its own reader. Another can't help it")
 }
 
+test "readers are advised as soon as a partition's share of the backlog is down to three quarters" {
+  set_time_limit(120s)
+  tab = open_paused()
+  tab.click("Free play")
+  for _ in 0..2 { tab.click("Add reader") }
+  step(tab, 10)
+  tab.type("A reader reads", "60")
+  tab.click("Positions")
+  tab.click("Rewind P3")
+  tab.click("By 10 seconds")
+  step(tab, 4)
+  expect tab.texts(css(".backlog"))[3] == "332" and totals(tab)[0] == "412"
+  expect tab.is_visible("First in P2, if nothing changes")
+  expect tab.texts(css(".verdict h2, .verdict button"))
+    == ["P3 already has its own reader. Another can't help it"]
+
+  step(tab, 1)
+  expect tab.texts(css(".backlog"))[3] == "300" and totals(tab)[0] == "400"
+  expect tab.texts(css(".verdict h2, .verdict p, .verdict button")) == [
+    "More readers will help",
+    "Reader 3 is sent 80 messages a second and can read 60. They come from several partitions,"
+      + " which can be shared out.",
+    "Add 1 reader",
+  ]
+  tab.click("Add 1 reader")
+  expect tab.texts(role(:timer)) == ["Safe"]
+}
+
 test "a second countdown doesn't skip its last second" {
   set_time_limit(120s)
   tab = open_paused()
