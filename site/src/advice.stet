@@ -26,15 +26,21 @@ spec fn asks_for_readers(advice: Advice) -> Bool {
     or advice.finding is :no_readers | :too_few_readers(_) | :catching_up_too_late(_, _)
 }
 
-// The backlog comes from a partition if more than half of it is there. The partition has its own
-// reader if it has a reader that holds no other.
-spec fn is_source_with_own_reader(stream: Stream, index: Size) -> Bool {
+// The partition has more than half of the backlog, and a reader that holds no other.
+spec fn has_most_with_own_reader(stream: Stream, index: Size) -> Bool {
   lanes = stream.partitions
   2 * lanes[index].backlog() > lanes.sum(lane => lane.backlog())
     and lanes[index].reader is not none
     and every other in 0..lanes.size {
       other == index or lanes[other].reader != lanes[index].reader
     }
+}
+
+// The backlog comes from a partition if more than three quarters of it is there.
+spec fn is_source_with_own_reader(stream: Stream, index: Size) -> Bool {
+  lanes = stream.partitions
+  4 * lanes[index].backlog() > 3 * lanes.sum(lane => lane.backlog())
+    and has_most_with_own_reader(stream, index)
 }
 
 // One reader, with nothing else to do, would never get ahead of this partition.
@@ -56,7 +62,14 @@ pub fn advise(stream: Stream, is_loss_coming: Bool) -> Advice {
     if is_source_with_own_reader(stream, index) { not asks_for_readers(result) }
   }
 
-  // Nor are they advised for a flood that one reader can't match, however small its backlog is yet.
+  // With a smaller majority there, they're advised only if more of them would lose less.
+  claim every index in 0..stream.partitions.size {
+    if has_most_with_own_reader(stream, index) and asks_for_readers(result) {
+      not is_least_loss(stream, loss_after_adding(stream, 0))
+    }
+  }
+
+  // They aren't advised for a flood that one reader can't match, however small its backlog is yet.
   claim every index in 0..stream.partitions.size {
     if outruns_a_reader(stream, index) { stream.readers.is_empty() or not asks_for_readers(result) }
   }
@@ -71,6 +84,11 @@ pub fn advise(stream: Stream, is_loss_coming: Bool) -> Advice {
     is_least_loss(stream, loss_after_adding(stream, 0))
   }
 
+  // Nor are they left without a remedy for one, unless the backlog comes from a single partition.
+  claim if result.finding is :one_partition_behind(index) and result.remedy is none {
+    is_source_with_own_reader(stream, index) or is_least_loss(stream, loss_after_adding(stream, 0))
+  }
+
   // Nor are they put off with a reason that isn't true.
   claim is_fair_to_readers(result.finding, stream)
   claim if result.finding is :dead_reader(id) {
@@ -79,7 +97,7 @@ pub fn advise(stream: Stream, is_loss_coming: Bool) -> Advice {
 
   claim if result.finding is :keeping_up { stream.backlog() == 0 }
   claim if result.finding is :one_partition_behind(index) {
-    index < stream.partitions.size and is_source_with_own_reader(stream, index)
+    index < stream.partitions.size and has_most_with_own_reader(stream, index)
   }
 
   if stream.readers.is_empty() {
@@ -203,9 +221,9 @@ fn advise_on_full_partition(stream: Stream) -> Advice? {
 // Returns the partition that has most of the backlog, if it also has a reader to itself.
 fn lone_source(stream: Stream) -> Size? {
   claim if result is some(index) {
-    index < stream.partitions.size and is_source_with_own_reader(stream, index)
+    index < stream.partitions.size and has_most_with_own_reader(stream, index)
   } else {
-    every index in 0..stream.partitions.size { not is_source_with_own_reader(stream, index) }
+    every index in 0..stream.partitions.size { not has_most_with_own_reader(stream, index) }
   }
 
   total = stream.backlog()

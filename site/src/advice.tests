@@ -1,3 +1,4 @@
+import random
 import ./explanation
 import ./helpers { Wait, after_random_surge, played, settled }
 import ./lesson { Lesson }
@@ -127,8 +128,13 @@ test "after any surge, following the advice leaves nothing that more readers wou
     expect clicks <= 20
   }
 
-  // These two say that readers aren't the answer, even if they'd help some other partition.
-  if advice.finding is :one_partition_behind(_) | :slow_readers(_) { return }
+  // In these two cases readers aren't the answer, even if they'd help some other partition.
+  if advice.finding is :slow_readers(_) { return }
+  if advice.finding is :one_partition_behind(index)
+      and 4 * backlogs(stream)[index] > 3 * stream.backlog() {
+    return
+  }
+
   expect List.filled_by(10, count => lost_with(stream, count)).min() == lost_with(stream, 0)
 }
 
@@ -216,4 +222,73 @@ test "a reader is advised if two floods have ended, and it saves some of the sma
   expect words_for(stream).detail
     == "Each reader can read more than it's sent, but 18,240 messages will expire in the next"
       + " 15 minutes. With the partitions shared out, 13,440 would."
+}
+
+// Returns a stream soon after two floods: one in a partition that has its own reader, and a shorter
+// one in a partition that shares a reader. No partition is then too much for a reader.
+fn after_two_floods(seed: u32) -> Stream {
+  var rng = random.new(seed)
+  var stream = Stream(4 + rng.below(5))
+  stream.settings.retention = if rng.below(3) == 0 { 300 } else { 30 + 10 * rng.below(28) }
+  stream.settings.pauses_all = rng.below(4) == 0
+  stream.add_readers(stream.partitions.size / 2 + 1)
+  (alone, sharing) = (keys_read(stream, among: 1), keys_read(stream, among: 2))
+  busiest = stream.indexes().map(index => stream.inflow(index)).max() else 0
+  stream.settings.read_rate = busiest + 1 + rng.below(60)
+  stream.traffic.flood_rate = 50 + rng.below(350)
+  Command.flood(alone[rng.below(alone.size)], true).apply(edit stream)
+  stream.run(rng.below(100))
+  Command.flood(sharing[rng.below(sharing.size)], true).apply(edit stream)
+  stream.run(rng.below(100))
+  stream.traffic.flooded = Set()
+  stream.run(rng.below(30))
+  stream
+}
+
+// Returns the keys whose partition's reader holds this many partitions.
+fn keys_read(stream: Stream, among: Size) -> List<Key> {
+  Key.all.filter(sender => {
+    home = stream.partitions[sender.home(stream.partitions.size)]
+    stream.partitions.count(lane => lane.reader == home.reader) == among
+  })
+}
+
+// Works out the advice from whole runs, if a partition with its own reader has most of the backlog.
+fn advice_by_the_rule(stream: Stream) -> Advice? {
+  index = try backlogs(stream).find_where(backlog => 2 * backlog > stream.backlog())
+  reader = try stream.partitions[index].reader
+  if stream.held_by(reader).size > 1 { return none }
+  losses = List.filled_by(6, count => lost_with(stream, count))
+  least = try losses.min()
+  full = full_reader(stream)
+  finding = Finding.one_partition_behind(index)
+  keep_longer = Command.set_retention(300)
+  if losses[0] > 0 and full is none and lost_with(keep_longer.tried_on(copy stream), 0) == 0 {
+    return Advice { finding, remedy: keep_longer }
+  }
+
+  if 4 * backlogs(stream)[index] > 3 * stream.backlog() or least == losses[0] {
+    return Advice { finding }
+  }
+
+  if full is some(id) {
+    return Advice {
+      finding: :too_few_readers(id),
+      remedy: :add_readers(try readers_needed(stream)),
+    }
+  }
+
+  Advice {
+    finding: :catching_up_too_late(losses[0], least),
+    remedy: :add_readers(try losses.find(least)),
+  }
+}
+
+test "however two partitions share a backlog, the advice is what the rule and whole runs give" (
+  seed: u32,
+) {
+  set_time_limit(120s)
+  stream = after_two_floods(seed)
+  expected = advice_by_the_rule(stream) else return
+  expect advice_for(stream) == expected
 }
