@@ -11,20 +11,6 @@ It's written in Stet, whose pages are experimental. It has no server, and saves 
     stet prove
     stet release        # writes the site to site/dist
 
-## A question for the owner
-
-**When does the backlog "come from" one partition?** The page takes it to mean that more than half
-of it is there. While that partition has its own reader, no readers are advised, even if another
-partition is losing messages that they would save. The advice then names the reader that's sent too
-much and the partition that will lose, but has no button.
-
-To see it, open Hot key, set "A flood adds" to 50, flood birch, let 10 minutes pass and add a
-reader. P0 has 52% of the backlog, and is safe. P1 loses about 2,000 messages before readers are
-advised, and one more reader would have saved them all.
-
-The alternative is to advise readers whenever they'd save messages in some other partition. That
-would break the brief's "never" as it's read here, so it needs your say.
-
 ## Using it
 
 Pick one of the five lessons along the top and follow its blue button, or take over at any time:
@@ -65,13 +51,27 @@ has expired.
   every message, of a partition and of the whole stream, check the counts as well.
 
 **Adding readers is never advised when the backlog comes from one partition that already has its
-own reader.**
+own reader.** The backlog "comes from" a partition when more than three quarters of it is there.
+No readers are advised then, whatever is happening in the other partitions.
 
-- Proved: that holds for the advice's finding and its button, and the advice only gives that reason
-  when it's true. It never asks for more readers than there are partitions. Nor does it ask for any
-  while a partition is too much for one reader, unless there are none at all. It only blames a key,
-  too few partitions or slow readers when there is such a partition.
+- Proved: that holds for the advice's finding and its button. It only says "Another can't help it"
+  of a partition that has its own reader and more than half of the backlog. It never asks for more
+  readers than there are partitions. Nor does it ask for any while a partition is too much for one
+  reader, unless there are none at all. It only blames a key, too few partitions or slow readers
+  when there is such a partition.
 - Only tested: the lessons' buttons.
+
+**When a partition with its own reader has more than half of the backlog, and at most three
+quarters, readers are advised if more would lose fewer messages,** unless keeping messages longer is
+advised. If a reader is sent too much, the advice asks for the fewest that end the overload, and
+saving messages may take more after that. If none is, it asks for the fewest that lose the least.
+Advice about a dead reader, or a partition that's too much for any one reader, comes first.
+
+- Proved: with three quarters or less there, "Another can't help it" is never left without a button
+  when the trial runs show that more readers would lose less. With more than half there, readers are
+  only advised when they show that. The trials go up to one reader for each partition.
+- Only tested: that the trial runs match what then happens, which button and words are given, and
+  how many readers are asked for.
 
 **Otherwise, readers are advised when one is sent too much, or when more would lose fewer
 messages.** The exceptions are when a dead reader still holds a partition, a partition is too much
@@ -100,8 +100,9 @@ counts only what's lost in the next 15 minutes.
 
 ## What I decided where the brief is silent
 
-- The backlog "comes from" a partition if more than half of it is there. A partition has its "own
-  reader" if that reader holds no other.
+- A partition has its "own reader" if that reader holds no other.
+- A reader that would sit idle is never advised. That's so even just after a spare reader is killed,
+  when a rebalance pauses every partition, and a join could spare one pause and a few messages.
 - If the readers have time to spare but would catch up too late, the advice is to keep messages for
   longer, provided that none is then lost in the next 15 minutes. Otherwise it's to add the fewest
   readers that lose the least in that time.

@@ -109,21 +109,35 @@ pub fn advise(stream: Stream, is_loss_coming: Bool) -> Advice {
   )
   if dead is some(reader) { return Advice { finding: :dead_reader(reader.id) } }
   if advise_on_full_partition(stream) is some(advice) { return advice }
-  if lone_source(stream) is some(index) {
-    return Advice {
-      finding: :one_partition_behind(index),
-      remedy: more_time(stream, is_loss_coming),
-    }
+  if lone_majority(stream) is some(index) {
+    return advise_on_lone_majority(stream, index, is_loss_coming)
   }
 
-  if full_reader(stream) is some(reader) and readers_needed(stream) is some(count) {
-    return Advice { finding: :too_few_readers(reader), remedy: :add_readers(count) }
-  }
-
+  if advise_on_full_reader(stream) is some(advice) { return advice }
   if stream.backlog() == 0 { return Advice { finding: :keeping_up } }
   if not is_loss_coming { return Advice { finding: :catching_up } }
   remedy = more_time(stream, is_loss_coming) else return advise_on_late_recovery(stream)
   Advice { finding: :catching_up, remedy }
+}
+
+// Another reader can't help a partition that has its own. But unless the backlog comes from that
+// partition, there's enough of it elsewhere to ask for readers that would save some.
+fn advise_on_lone_majority(stream: Stream, index: Size, is_loss_coming: Bool) -> Advice {
+  without_readers = Advice {
+    finding: :one_partition_behind(index),
+    remedy: more_time(stream, is_loss_coming),
+  }
+
+  is_source = 4 * stream.partitions[index].backlog() > 3 * stream.backlog()
+  if is_source or without_readers.remedy is not none { return without_readers }
+  with_readers = advise_on_late_recovery(stream)
+  if with_readers.remedy is none { return without_readers }
+  advise_on_full_reader(stream) else with_readers
+}
+
+fn advise_on_full_reader(stream: Stream) -> Advice? {
+  reader = try full_reader(stream)
+  Advice { finding: :too_few_readers(reader), remedy: :add_readers(try readers_needed(stream)) }
 }
 
 fn loss_after_adding(stream: Stream, readers: Size) -> Size {
@@ -219,7 +233,7 @@ fn advise_on_full_partition(stream: Stream) -> Advice? {
 }
 
 // Returns the partition that has most of the backlog, if it also has a reader to itself.
-fn lone_source(stream: Stream) -> Size? {
+fn lone_majority(stream: Stream) -> Size? {
   claim if result is some(index) {
     index < stream.partitions.size and has_most_with_own_reader(stream, index)
   } else {

@@ -197,6 +197,19 @@ test "a backlog that's in several places calls for no readers if they'd save not
   expect advice_for(stream) == Advice { finding: :one_partition_behind(0) }
 }
 
+test "a reader that would sit idle isn't advised, even if its joining would spare a pause" {
+  var stream = after_flood(Command.set_retention(300).tried_on(settled(6)), [:acme], 900)
+  for index in [1, 2] { stream.rewind(max_retention, only: index) }
+  stream.settings.pauses_all = true
+  stream.add_readers(1)
+  stream.kill(7)
+
+  // Every partition is paused, and will be again when reader 7 times out. A join would drop it now.
+  expect backlogs(stream)[0] == 48_000 and stream.backlog() == 70_800
+  expect lost_with(stream, 0) - lost_with(stream, 1) == 3 * 100
+  expect advice_for(stream) == Advice { finding: :one_partition_behind(0) }
+}
+
 test "a reader is advised if it saves the partition that has just under half of the backlog" {
   var stream = Command.set_flood_rate(50).tried_on(Lesson.hot_key.opening().stream)
   Command.flood(:birch, true).apply(edit stream)

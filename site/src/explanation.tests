@@ -61,17 +61,16 @@ test "each loss that the advice foretells is what's lost in the time that it spe
 }
 
 test "a loss in another partition isn't put down to the one that has most of the backlog" {
-  var stream = Command.set_flood_rate(50).tried_on(settled(3))
-  for sender in [Key.acme, Key.birch] { stream.traffic.flooded.add(sender) }
-  stream.run(600)
-  stream.add_readers(1)
+  var stream = Command.set_read_rate(60).tried_on(settled(5))
+  stream.rewind(20, only: 2)
 
-  // P0 now has its own reader, and is safe. Reader 2 has P1's 82 a second, and P4's 40.
-  expect Forecast(stream).losses_in[..2] == [none, 1]
+  // P2 has its own reader, and is safe. Reader 1 has P0's 40 a second, and P5's 36.
+  losses_in = Forecast(stream).losses_in
+  expect losses_in[2] is none and losses_in[0] is not none
   expect detail_for(stream)
-    == "Most of the backlog is in P0, whose reader has 10 a second to spare for it. Meanwhile,"
-      + " reader 2 is sent 122 messages a second and can read 100. Messages will still expire"
-      + " unread, first in P1."
+    == "Most of the backlog is in P2, whose reader has 16 a second to spare for it. Meanwhile,"
+      + " reader 1 is sent 76 messages a second and can read 60. Messages will still expire"
+      + " unread, first in P0."
 }
 
 type SomeReaders = Int where 1 <= it <= 6

@@ -6,7 +6,8 @@ fn is_one_partition_behind(stream: Stream) -> Bool {
   )
 }
 
-// A lesson's button could be taken for advice, so it keeps the same rule.
+// A lesson's button could be taken for advice. It isn't backed by trial runs, so it's held to half
+// of the backlog, and not to three quarters.
 test "no lesson offers readers while most of the backlog is in a partition that has its own" {
   for lesson in Lesson.all {
     for delay in [0, 4, 40, 400, 1000] {
