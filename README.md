@@ -18,8 +18,33 @@ Pick one of the five lessons along the top and follow its blue button, or take o
 - Click a key to flood it. The Keys table marks the overloaded ones, and can split them.
 - Add readers or partitions. **Stop** shuts a reader down cleanly, and **Kill** crashes it.
 - Rewind every partition from the toolbar, or just one from the Positions table.
+- Press **Plan a recovery**, beside the advice, to see what would clear the backlog by a deadline.
 - Pause, step or speed up the clock, and change the rates under Settings.
 - Press `?` for a glossary and the shortcuts.
+
+## Planning a recovery
+
+The planner answers "What would it take to clear this in five minutes?" While it's open, the stream
+stands still and can't be changed. Pick a deadline of 1:00, 2:00, 5:00, 10:00 or 15:00, and switch
+off any change that the customer wouldn't accept. A plan is any mix of the rest, or none, made in
+the same second and in this order:
+
+1. Split all the keys that are now marked overloaded.
+2. Read faster, at any higher rate that the slider offers.
+3. Keep messages for 5:00.
+4. Grow to more partitions, up to 8, in one rebalance.
+5. Add readers in one rebalance, up to one living reader for each partition. None are added if the
+   backlog comes from one partition that has its own reader, judged before any change.
+
+A plan works if, at the deadline, the backlog is 0 and every partition has a reader that isn't sent
+too much. The planner offers the one that loses the fewest messages by then. Ties go to the lowest
+read rate, then no splitting, then the fewest partitions, then the fewest readers, then keeping
+messages no longer than now.
+
+It shows the plan's changes, the time from which the backlog stays at 0, how many more messages are
+lost, and whose order is broken, beside what happens if nothing changes. **Apply plan** makes the
+changes and leaves the lesson's script. If no plan works, the planner names the shortest longer
+deadline that could be met with the same switches, or says that none could.
 
 ## The rules, and how each is checked
 
