@@ -1,6 +1,5 @@
 .details :global(td) { height: auto; padding-block: 0.2rem; }
 .details :global(.ledger) { margin-top: 0.7rem; }
-.details :global(.badge) { margin-left: 0.4rem; }
 .details :global(tr) { --row-background: var(--card); }
 
 .log { max-height: 22rem; margin: 0; padding: 0; overflow-y: auto; list-style: none; }

@@ -48,3 +48,14 @@ test "the log lists what happened, newest first" {
     "3:00 Reader 3 was killed, with nothing unsaved.",
   ]
 }
+
+test "every column of the Keys table fits a phone" {
+  set_time_limit(120s)
+  tab = open_paused()
+  tab.resize(390, 800)
+  expect cells(tab)[0] == "acme overloaded"
+  panel = tab.bounding_box(css(".details [role=tabpanel]"))
+  boxes = tab.bounding_boxes(css(".details :is(th, td)"))
+  expect boxes.size == 5 * 13
+  expect boxes.all(box => box.width > 0.0 and box.x + box.width <= panel.x + panel.width + 0.5)
+}
