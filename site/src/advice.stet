@@ -128,8 +128,7 @@ fn advise_on_lone_majority(stream: Stream, index: Size, is_loss_coming: Bool) ->
     remedy: more_time(stream, is_loss_coming),
   }
 
-  is_source = 4 * stream.partitions[index].backlog() > 3 * stream.backlog()
-  if is_source or without_readers.remedy is not none { return without_readers }
+  if is_source(stream, index) or without_readers.remedy is not none { return without_readers }
   with_readers = advise_on_late_recovery(stream)
   if with_readers.remedy is none { return without_readers }
   advise_on_full_reader(stream) else with_readers
@@ -246,6 +245,16 @@ fn lone_majority(stream: Stream) -> Size? {
   }
 
   none
+}
+
+// Returns the partition that the backlog comes from, if it has a reader to itself.
+pub fn lone_source(stream: Stream) -> Size? {
+  index = try lone_majority(stream)
+  if is_source(stream, index) { index } else { none }
+}
+
+fn is_source(stream: Stream, index: Size) -> Bool {
+  4 * stream.partitions[index].backlog() > 3 * stream.backlog()
 }
 
 pub fn has_own_reader(stream: Stream, index: Size) -> Bool {

@@ -1,6 +1,10 @@
 pub const max_retention = 300
+pub const max_read_rate = 300
 
-pub type ReadRate = Int where 20 <= it <= 300
+// The slider offers the read rates that are multiples of this.
+pub const read_rate_step = 10
+
+pub type ReadRate = Int where 20 <= it <= max_read_rate
 pub type Retention = Int where 30 <= it <= max_retention
 pub type SaveInterval = Int where 1 <= it <= 30
 

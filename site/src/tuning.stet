@@ -1,5 +1,6 @@
 // The sliders that shape the traffic and the readers.
 import ./session
+import ./settings { max_read_rate, read_rate_step }
 import ./wording
 
 pub view Tuning() {
@@ -35,8 +36,8 @@ pub view Tuning() {
         type="range"
         aria-label="A reader reads"
         min="20"
-        max="300"
-        step="10"
+        max={max_read_rate}
+        step={read_rate_step}
         value={@chosen.read_rate}
         on.input={session.run(:set_read_rate(value))}
       />
