@@ -58,6 +58,32 @@ pub fn after_random_surge(seed: u32) -> Stream {
   stream
 }
 
+// Returns a stream in the thick of an incident. There may be a flood that's still going, and in the
+// last few seconds a kill, a rewind, a rebalance or a new retention.
+pub fn in_random_incident(seed: u32) -> Stream {
+  var stream = after_random_surge(seed), rng = random.new(seed ^ 0x5555)
+  if rng.below(2) == 0 {
+    stream.traffic.flood_rate = 20 + 10 * rng.below(20)
+    stream.traffic.flooded.add(Key.all[rng.below(12)])
+    stream.run(rng.below(150))
+  }
+
+  for _ in 0..rng.below(5) {
+    stream.run(rng.below(4))
+    match rng.below(8) {
+      0 | 1 => stream.kill(1 + rng.below(4))
+      2 => stream.stop(1 + rng.below(4))
+      3 => stream.add_readers(1 + rng.below(3))
+      4 => stream.grow_to(stream.partitions.size + 1)
+      5 => stream.rewind(rng.below(300), only: rng.below(stream.partitions.size))
+      6 => stream.settings.retention = 30 + 10 * rng.below(28)
+      else => stream.traffic.percent = 10 * rng.below(15)
+    }
+  }
+
+  stream
+}
+
 // The page opens at 3:00 with three readers, a minute into a flood of the key acme. P0 is sent 160
 // a second, of which its reader has time for 72, so the backlog is 60 × 88 = 5,280.
 pub fn open_paused() -> BrowserTab {

@@ -1,0 +1,73 @@
+import random
+import ./advice
+import ./command { Command }
+import ./helpers { Wait, in_random_incident, played, settled }
+
+// Gives a trial's answer by running the stream itself, all the way to the deadline.
+fn on_the_stream(
+  take stream: Stream,
+  read_rate: ReadRate,
+  retention: Retention,
+  deadline: Size,
+) -> Recovery? {
+  stream.settings.read_rate = read_rate
+  stream.settings.retention = retention
+  lost_before = stream.lost()
+  var seconds: Size = 1
+  for second in 1..=deadline {
+    stream.run(1)
+    if stream.backlog() > 0 { seconds = second + 1 }
+  }
+
+  has_time = stream.partitions.all(
+    lane => lane.reader is some(id) and advice.load_on(stream, id) < read_rate
+  )
+  if stream.backlog() > 0 or not has_time { return none }
+  Recovery { seconds, lost: stream.lost() - lost_before }
+}
+
+// The lowest rates that are enough leave readers the least time to share out.
+fn expect_to_match(stream: Stream, spare: Size, retention: Retention) {
+  trial = Trial(copy stream)
+  var calm = copy stream
+  calm.run(6)
+  heaviest = calm.readers.map(reader => advice.load_on(calm, reader.id)).max() else 0
+  read_rate = (heaviest + spare).clamp(20, 300)
+  real = on_the_stream(copy stream, read_rate, retention, 900)
+  expect trial.run(read_rate, retention, 900)
+    == real.map(found => Recovery { ..found, seconds: max(found.seconds, trial.shifts.size) })
+}
+
+test "a trial matches the stream in any incident" (seed: u32) {
+  set_time_limit(120s)
+  stream = in_random_incident(seed)
+  var rng = random.new(seed)
+  for spare in [rng.below(3), rng.below(30), rng.below(200)] {
+    expect_to_match(stream, spare, if rng.below(2) == 0 { 300 } else { stream.settings.retention })
+  }
+}
+
+test "a trial matches the stream after any session" (
+  session: List<(Command, Wait)>,
+  spare: u8,
+  retention: Retention,
+) {
+  set_time_limit(120s)
+  expect_to_match(played(session), spare, retention)
+}
+
+test "a backlog that's gone in the deadline's last second counts" {
+  // P2's 20 × 44 grow by 3 × 44 in the pause, and then go at 100 - 44 a second, which takes 19.
+  trial = Trial(Command.rewind(20, 2).tried_on(settled(6)))
+  expect trial.run(100, 120, 22) == Recovery { seconds: 22, lost: 0 }
+  expect trial.run(100, 120, 21) is none
+}
+
+test "an empty stream still needs a reader with time to spare" {
+  // Reader 3 is sent 80 a second.
+  expect Trial(settled(3)).run(80, 120, 60) is none
+  expect Trial(settled(3)).run(81, 120, 60) is not none
+  var quiet = Stream(6)
+  quiet.traffic.percent = 0
+  expect Trial(quiet).run(100, 120, 60) is none
+}
