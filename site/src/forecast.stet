@@ -153,3 +153,22 @@ fn outcome_with(take stream: Stream, readers: Size) -> Outcome {
   stream.run(outlook_seconds)
   Outcome { readers, backlog: stream.backlog(), lost: stream.lost() - lost_before }
 }
+
+// Where the stream will stand at a deadline, and how many more messages it will have lost.
+pub data Figures {
+  backlog: Int,
+  lost: Int,
+  // The second from which the backlog is 0 all the way to the deadline, if it's 0 there.
+  gone_in: Size?,
+}
+
+pub fn figures_at(take stream: Stream, deadline: Size) -> Figures {
+  lost_before = stream.lost()
+  var gone_in: Size? = if stream.backlog() == 0 { 0 } else { none }
+  for ahead in 1..deadline + 1 {
+    stream.tick()
+    if stream.backlog() > 0 { gone_in = none } else if gone_in is none { gone_in = ahead }
+  }
+
+  Figures { backlog: stream.backlog(), lost: stream.lost() - lost_before, gone_in }
+}
