@@ -4,6 +4,8 @@ import ./charts { Charts }
 import ./details { Details }
 import ./guide { Guide, LessonTabs }
 import ./help { Help }
+import ./planner { Planner }
+import ./session
 import ./summary { Summary }
 import ./transport { Transport }
 import ./tuning { Tuning }
@@ -24,6 +26,7 @@ view Page() {
       <Details/>
       <Tuning/>
     </div>
+    if session.is_planning { <Planner/> }
     <tooltips.Tooltips/>
   </main>
 }

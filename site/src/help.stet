@@ -21,6 +21,8 @@ var listener = shortcuts.Listener()
 var is_open = false
 
 pub fn press(event: KeyEvent) {
+  // The planner keeps its keys to itself, but one still gets here if nothing has the focus.
+  if session.is_planning { return }
   shortcut = @listener.press(event, commands) else return
   match shortcut {
     :play => session.toggle_playing()

@@ -3,6 +3,7 @@ import ./advice
 import ./command { Command }
 import ./forecast { Forecast }
 import ./lesson { Lesson }
+import ./plan { Plan }
 
 pub table Speed | factor: Int {
   normal        | 1
@@ -15,6 +16,9 @@ pub var step_index: Size? = 0
 pub var run_so_far = Lesson.hot_key.opening()
 pub var is_playing = true
 pub var speed = Speed.normal
+
+// While the planner is open the clock waits, whether it's playing or paused.
+pub var is_planning = false
 
 pub live current = @run_so_far.stream
 pub live lesson_step = @step_index.map(index => @chosen.steps()[index])
@@ -35,6 +39,15 @@ pub fn run(command: Command) {
   @step_index = if is_scripted and @step_index is some(index) { index + 1 } else { none }
 }
 
+pub fn set_planning(is_open: Bool) { @is_planning = is_open }
+
+// A plan is never part of the script, even if it makes the very change that comes next.
+pub fn apply(offered: Plan) {
+  @run_so_far.stream = offered.tried_on(@current)
+  if @chosen != :free_play { @step_index = none }
+  @is_planning = false
+}
+
 pub fn toggle_playing() { @is_playing = not @is_playing }
 
 pub fn set_speed(next: Speed) { @speed = next }
@@ -45,7 +58,7 @@ pub fn step() {
 }
 
 task keep_time {
-  run while @is_playing
+  run while @is_playing and not @is_planning
   restart on @speed
 
   loop {

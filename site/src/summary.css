@@ -19,10 +19,15 @@
 .countdown.at-risk { background: var(--destructive-soft); color: var(--destructive); }
 .countdown.losing { border-color: transparent; background: #c01f2e; color: white; }
 
-.verdict { display: flex; flex-direction: column; align-items: start; gap: 0.3rem; outline: none; }
+/* The planner's button shares the last row with the advice's own. */
+.advice { display: grid; grid-template: auto 1fr auto / minmax(0, 1fr) auto; gap: 0.3rem; }
+.plan { grid-area: 3 / 2; align-self: end; }
+
+.verdict { display: grid; grid-area: 1 / 1 / -1 / -1; grid-template: subgrid / subgrid; outline: none; }
+.verdict h2, .verdict p { grid-column: 1 / -1; }
 .verdict h2 { font-size: 1.15rem; }
 .verdict p { color: var(--muted-foreground); }
-.verdict button { margin-top: auto; background: var(--selected); color: var(--primary-text); }
+.verdict button { justify-self: start; background: var(--selected); color: var(--primary-text); }
 
 .totals { display: grid; grid-template-columns: 1fr 1fr; align-items: center; gap: 0.4rem; margin: 0; }
 dt { color: var(--muted-foreground); font-size: 0.78rem; font-weight: 400; }
@@ -30,7 +35,7 @@ dd { margin: 0; font-size: 1.45rem; font-weight: 700; line-height: 1.2; }
 
 @media (max-width: 60rem) {
   .summary { grid-template-columns: minmax(0, 2fr) minmax(0, 3fr); }
-  .verdict { grid-area: 2 / 1 / auto / -1; }
+  .advice { grid-area: 2 / 1 / auto / -1; }
 }
 
 @media (max-width: 40rem) {

@@ -7,7 +7,12 @@ import ./wording
 pub view Summary() {
   <div class="summary">
     <Countdown/>
-    <Verdict/>
+    <div class="panel advice">
+      <Verdict/>
+      <button class="plan" aria-haspopup="dialog" on.click={session.set_planning(true)}>
+        "Plan a recovery"
+      </button>
+    </div>
     <Totals/>
   </div>
 }
@@ -44,7 +49,7 @@ view Countdown() {
 view Verdict() {
   live words = explanation.explain(session.verdict.finding, session.current, session.outlook)
 
-  <section class="panel verdict" aria-label="Advice" tabindex="-1">
+  <section class="verdict" aria-label="Advice" tabindex="-1">
     <h2 aria-live="polite">{@words.title}</h2>
     <p>{@words.detail}</p>
     if session.verdict.remedy is some(remedy) {

@@ -1,5 +1,6 @@
 // How the page writes numbers, names and the stream's log.
 import ./happening { Happening, Rebalance }
+import ./traffic { Key }
 
 // Writes 125 seconds as "2:05".
 pub fn clock(seconds: Int) -> Text { "{seconds / 60}:{(seconds % 60).zero_pad(2)}" }
@@ -12,6 +13,13 @@ pub fn rounded(count: Int) -> Text {
 }
 
 pub fn partitions(indexes: [Size]) -> Text { indexes.map(index => "P{index}").join(" ") }
+
+// Writes "acme", "acme and birch" or "acme, birch and cobalt".
+pub fn keys(senders: [Key]) -> Text {
+  names = senders.map(sender => sender.name)
+  if names.size < 2 { return names.join("") }
+  "{names[..names.size - 1].join(", ")} and {names[names.size - 1]}"
+}
 
 pub fn messages(count: Int) -> Text {
   if count == 1 { "1 message" } else { "{count.with_commas()} messages" }
