@@ -30,6 +30,12 @@ test "a presenter can drive it from the keyboard" {
   expect not tab.is_visible(css(".glossary"))
 }
 
+test "the help describes the planner" {
+  tab = open_tab("/")
+  tab.click("Help")
+  expect tab.has_text(css(".glossary"), "Press Plan a recovery, beside the advice, and pick a")
+}
+
 test "the page fits a phone and a tablet" {
   set_time_limit(120s)
   tab = open_tab("/")

@@ -69,5 +69,12 @@ view Glossary() {
     <dd>"The messages that the readers have ahead of them, including repeats."</dd>
     <dt>"Lost"</dt>
     <dd>"Every message expires in time. It's lost if nobody had ever read it."</dd>
+    <dt>"Recovery plan"</dt>
+    <dd>
+      "Press Plan a recovery, beside the advice, and pick a deadline and the changes that you'd"
+      " accept. The stream stands still meanwhile. A plan works if by then the backlog is 0, and every"
+      " partition has a reader with time to spare. You're offered the one that loses the fewest"
+      " messages, with exact figures and the keys whose order it breaks."
+    </dd>
   </dl>
 }
