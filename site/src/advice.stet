@@ -37,7 +37,7 @@ spec fn has_most_with_own_reader(stream: Stream, index: Size) -> Bool {
 }
 
 // The backlog comes from a partition if more than three quarters of it is there.
-spec fn is_source_with_own_reader(stream: Stream, index: Size) -> Bool {
+pub spec fn is_source_with_own_reader(stream: Stream, index: Size) -> Bool {
   lanes = stream.partitions
   4 * lanes[index].backlog() > 3 * lanes.sum(lane => lane.backlog())
     and has_most_with_own_reader(stream, index)
@@ -249,6 +249,12 @@ fn lone_majority(stream: Stream) -> Size? {
 
 // Returns the partition that the backlog comes from, if it has a reader to itself.
 pub fn lone_source(stream: Stream) -> Size? {
+  claim if result is some(index) {
+    index < stream.partitions.size and is_source_with_own_reader(stream, index)
+  } else {
+    every index in 0..stream.partitions.size { not is_source_with_own_reader(stream, index) }
+  }
+
   index = try lone_majority(stream)
   if is_source(stream, index) { index } else { none }
 }

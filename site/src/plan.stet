@@ -29,14 +29,50 @@ pub fn Plan.new(stream: Stream) -> Plan {
   }
 }
 
+pub spec fn Allowed.permits(self, plan: Plan, stream: Stream) -> Bool {
+  @permits_layout(plan.layout, stream)
+    and @permits_read_rate(plan.read_rate, stream)
+    and @permits_retention(plan.retention, stream)
+}
+
+pub spec fn Allowed.permits_layout(self, layout: Layout, stream: Stream) -> Bool {
+  now = stream.partitions.size
+  is_lone = any index in 0..now { advice.is_source_with_own_reader(stream, index) }
+  has_room = stream.living_readers().size + layout.new_readers <= layout.partitions
+  (not layout.splits or (@splitting and not overloaded_keys(stream).is_empty()))
+    and (layout.partitions == now or (@growing and layout.partitions > now))
+    and (layout.new_readers == 0 or (@adding_readers and has_room and not is_lone))
+}
+
+pub spec fn Allowed.permits_read_rate(self, rate: ReadRate, stream: Stream) -> Bool {
+  now = stream.settings.read_rate
+  rate == now or (@reading_faster and rate > now and rate % 10 == 0)
+}
+
+pub spec fn Allowed.permits_retention(self, retention: Retention, stream: Stream) -> Bool {
+  retention == stream.settings.retention or (@keeping_longer and retention == 300)
+}
+
 pub fn layouts(stream: Stream, allowed: Allowed) -> List<Layout> {
+  claim every layout: Layout { result.has(layout) == allowed.permits_layout(layout, stream) }
+
   may_split = allowed.splitting and not overloaded_keys(stream).is_empty()
   may_add = allowed.adding_readers and advice.lone_source(stream) is none
   most_partitions = if allowed.growing { max_partitions } else { stream.partitions.size }
   var found = List<Layout>()
   for partitions in stream.partitions.size..most_partitions + 1 {
+    invariant every layout: Layout {
+      found.has(layout)
+        == (allowed.permits_layout(layout, stream) and layout.partitions < partitions)
+    }
+
     room = if may_add { max(partitions - stream.living_readers().size, 0) } else { 0 }
     for new_readers in 0..room + 1 {
+      invariant every layout: Layout {
+        is_done = (layout.partitions, layout.new_readers) < (partitions, new_readers)
+        found.has(layout) == (allowed.permits_layout(layout, stream) and is_done)
+      }
+
       found.push(Layout { splits: false, partitions, new_readers })
       if may_split { found.push(Layout { splits: true, partitions, new_readers }) }
     }
@@ -45,7 +81,23 @@ pub fn layouts(stream: Stream, allowed: Allowed) -> List<Layout> {
   found
 }
 
-pub fn read_rates(stream: Stream, allowed: Allowed) -> List<ReadRate> {
+// Returns the layout at each allowed read rate and retention.
+pub fn plans_with(layout: Layout, stream: Stream, allowed: Allowed) -> List<Plan> {
+  claim every plan: Plan {
+    result.has(plan)
+      == (plan.layout == layout
+        and allowed.permits_read_rate(plan.read_rate, stream)
+        and allowed.permits_retention(plan.retention, stream))
+  }
+
+  kept = retentions(stream, allowed)
+  read_rates(stream, allowed)
+    .flat_map(read_rate => kept.map(retention => Plan { layout, read_rate, retention }))
+}
+
+fn read_rates(stream: Stream, allowed: Allowed) -> List<ReadRate> {
+  claim every rate: ReadRate { result.has(rate) == allowed.permits_read_rate(rate, stream) }
+
   var rates: List<ReadRate> = [stream.settings.read_rate]
   if not allowed.reading_faster { return rates }
   for rate in stream.settings.read_rate + 1..max_read_rate + 1 {
@@ -55,7 +107,9 @@ pub fn read_rates(stream: Stream, allowed: Allowed) -> List<ReadRate> {
   rates
 }
 
-pub fn retentions(stream: Stream, allowed: Allowed) -> List<Retention> {
+fn retentions(stream: Stream, allowed: Allowed) -> List<Retention> {
+  claim every kept: Retention { result.has(kept) == allowed.permits_retention(kept, stream) }
+
   now = stream.settings.retention
   if allowed.keeping_longer and now < max_retention { [now, max_retention] } else { [now] }
 }
@@ -79,6 +133,12 @@ pub fn Plan.keys_moved(self, stream: Stream) -> List<Key> {
 
 // Returns the changes, in the order that they're made.
 pub fn Plan.commands(self, stream: Stream) -> List<Command> {
+  claim if @layout.new_readers == 0 {
+    every command in result {
+      command is :split(_, _) | :set_read_rate(_) | :set_retention(_) | :grow_to(_)
+    }
+  }
+
   var commands = @keys_split(stream).map(sender => Command.split(sender, true))
   if @read_rate != stream.settings.read_rate { commands.push(:set_read_rate(@read_rate)) }
   if @retention != stream.settings.retention { commands.push(:set_retention(@retention)) }
@@ -89,6 +149,17 @@ pub fn Plan.commands(self, stream: Stream) -> List<Command> {
 
 // Returns the stream as it would be after this plan's changes.
 pub fn Plan.tried_on(self, take stream: Stream) -> Stream {
-  for command in @commands(stream) { command.apply(edit stream) }
+  claim if @layout.new_readers == 0 {
+    every reader in result.readers { (old stream).readers.has(reader) }
+  }
+
+  for command in @commands(stream) {
+    invariant if @layout.new_readers == 0 {
+      every reader in stream.readers { (old stream).readers.has(reader) }
+    }
+
+    command.apply(edit stream)
+  }
+
   stream
 }

@@ -1,7 +1,8 @@
 // Finds the best plan for clearing the backlog by a deadline.
+import ./advice
 import ./plan { Allowed, Layout, Plan }
 import ./stream { Stream }
-import ./trial { Trial }
+import ./trial { Recovery, Trial }
 
 pub table Deadline | seconds: Size {
   one_minute       | 60
@@ -16,8 +17,64 @@ pub type Answer = best(Plan) | none_works(shortest_longer: Deadline?)
 // A plan that works for any deadline of at least `seconds`. It loses no more after that.
 data Candidate { plan: Plan, seconds: Size, lost: Int }
 
+// What a plan's trial run gives, if the plan works for the longest deadline.
+spec fn outcome(stream: Stream, tried: Plan) -> Recovery? {
+  trial_of(stream, tried.layout).run(tried.read_rate, tried.retention, 900)
+}
+
+spec fn works(stream: Stream, allowed: Allowed, tried: Plan, deadline: Deadline) -> Bool {
+  allowed.permits(tried, stream)
+    and outcome(stream, tried) is some(recovery)
+    and recovery.seconds <= deadline.seconds
+}
+
+spec fn can_be_met(stream: Stream, allowed: Allowed, deadline: Deadline) -> Bool {
+  any tried: Plan { works(stream, allowed, tried, deadline) }
+}
+
+spec fn is_better(stream: Stream, a: Plan, b: Plan) -> Bool {
+  (lost_a, lost_b) = (outcome(stream, a)?.lost else 0, outcome(stream, b)?.lost else 0)
+  if lost_a != lost_b { return lost_a < lost_b }
+  if a.read_rate != b.read_rate { return a.read_rate < b.read_rate }
+  if a.layout.splits != b.layout.splits { return b.layout.splits }
+  if a.layout.partitions != b.layout.partitions { return a.layout.partitions < b.layout.partitions }
+  if a.layout.new_readers != b.layout.new_readers {
+    return a.layout.new_readers < b.layout.new_readers
+  }
+
+  a.retention < b.retention
+}
+
 pub fn answer(stream: Stream, allowed: Allowed, deadline: Deadline) -> Answer {
+  claim if result is :best(best) {
+    works(stream, allowed, best, deadline) and every rival: Plan {
+      if works(stream, allowed, rival, deadline) { not is_better(stream, rival, best) }
+    }
+  }
+
+  claim if result is :none_works(longer) {
+    not can_be_met(stream, allowed, deadline) and every other: Deadline {
+      can_be_met(stream, allowed, other)
+        == (longer is some(first) and first.seconds <= other.seconds)
+    }
+  }
+
+  // Nobody is sold readers for a backlog that comes from one partition that has its own.
+  claim every index in 0..stream.partitions.size {
+    if advice.is_source_with_own_reader(stream, index) and result is :best(best) {
+      if best.tried_on(stream) returns after {
+        every reader in after.readers { stream.readers.has(reader) }
+      }
+    }
+  }
+
   found = candidates(stream, allowed)
+  prove every tried: Plan {
+    if allowed.permits(tried, stream) and outcome(stream, tried) is some(recovery) {
+      found.has(Candidate { plan: tried, seconds: recovery.seconds, lost: recovery.lost })
+    }
+  }
+
   in_time = found.filter(candidate => candidate.seconds <= deadline.seconds)
   if in_time.min_by(rank) is some(best) { return :best(best.plan) }
   :none_works(
@@ -30,23 +87,53 @@ fn rank(candidate: Candidate) -> (Int, Int, Bool, Int, Int, Int) {
   (candidate.lost, read_rate, layout.splits, layout.partitions, layout.new_readers, retention)
 }
 
+spec fn matches_its_trial(stream: Stream, candidate: Candidate) -> Bool {
+  outcome(stream, candidate.plan) == Recovery { seconds: candidate.seconds, lost: candidate.lost }
+}
+
 // Tries every allowed plan. None is skipped as hopeless, since more of a change isn't always
 // better: another reader costs a pause, and another partition can put two busy keys together.
 fn candidates(stream: Stream, allowed: Allowed) -> List<Candidate> {
-  (read_rates, retentions) = (plan.read_rates(stream, allowed), plan.retentions(stream, allowed))
+  claim every candidate: Candidate {
+    result.has(candidate)
+      == (allowed.permits(candidate.plan, stream) and matches_its_trial(stream, candidate))
+  }
+
+  layouts = plan.layouts(stream, allowed)
   var found = List<Candidate>()
-  for layout in plan.layouts(stream, allowed) {
-    tried = trial_of(stream, layout)
-    for read_rate in read_rates {
-      for retention in retentions {
-        recovery = tried.run(read_rate, retention, Deadline.fifteen_minutes.seconds) else continue
-        found.push(Candidate {
-          plan: Plan { layout, read_rate, retention },
-          seconds: recovery.seconds,
-          lost: recovery.lost,
-        })
-      }
+  for done, layout in layouts {
+    invariant every candidate: Candidate {
+      is_done = layouts[..done].has(candidate.plan.layout)
+      found.has(candidate)
+        == (is_done
+          and allowed.permits(candidate.plan, stream)
+          and matches_its_trial(stream, candidate))
     }
+
+    found.append(candidates_among(stream, layout, plan.plans_with(layout, stream, allowed)))
+  }
+
+  found
+}
+
+// Plans that have the same layout can share a trial.
+fn candidates_among(stream: Stream, layout: Layout, plans: [Plan]) -> List<Candidate> {
+  proved require every mix in plans { mix.layout == layout }
+  claim every candidate: Candidate {
+    result.has(candidate) == (plans.has(candidate.plan) and matches_its_trial(stream, candidate))
+  }
+
+  tried = trial_of(stream, layout)
+  var found = List<Candidate>()
+  for done, mix in plans {
+    invariant every candidate: Candidate {
+      found.has(candidate)
+        == (plans[..done].has(candidate.plan) and matches_its_trial(stream, candidate))
+    }
+
+    recovery =
+      tried.run(mix.read_rate, mix.retention, Deadline.fifteen_minutes.seconds) else continue
+    found.push(Candidate { plan: mix, seconds: recovery.seconds, lost: recovery.lost })
   }
 
   found
