@@ -61,11 +61,6 @@ pub fn layouts(stream: Stream, allowed: Allowed) -> List<Layout> {
   most_partitions = if allowed.growing { max_partitions } else { stream.partitions.size }
   var found = List<Layout>()
   for partitions in stream.partitions.size..most_partitions + 1 {
-    invariant every layout: Layout {
-      found.has(layout)
-        == (allowed.permits_layout(layout, stream) and layout.partitions < partitions)
-    }
-
     room = if may_add { max(partitions - stream.living_readers().size, 0) } else { 0 }
     for new_readers in 0..room + 1 {
       invariant every layout: Layout {

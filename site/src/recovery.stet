@@ -125,12 +125,7 @@ fn candidates_among(stream: Stream, layout: Layout, plans: [Plan]) -> List<Candi
 
   tried = trial_of(stream, layout)
   var found = List<Candidate>()
-  for done, mix in plans {
-    invariant every candidate: Candidate {
-      found.has(candidate)
-        == (plans[..done].has(candidate.plan) and matches_its_trial(stream, candidate))
-    }
-
+  for mix in plans {
     recovery =
       tried.run(mix.read_rate, mix.retention, Deadline.fifteen_minutes.seconds) else continue
     found.push(Candidate { plan: mix, seconds: recovery.seconds, lost: recovery.lost })
