@@ -89,6 +89,12 @@ pub fn Trial.run(self, read_rate: ReadRate, retention: Retention, deadline: Size
 
 // This shares a reader's time as `reading.read_for_a_second` does.
 fn read(edit lanes: List<Waiting>, held: [Size], read_rate: ReadRate) {
+  // Most readers in most plans have one partition, and it's much quicker not to sort that.
+  if held is [only] {
+    lanes[only].backlog -= min(lanes[only].backlog, read_rate)
+    return
+  }
+
   var left: Int = read_rate
   for done, index in held.sorted_by(index => lanes[index].backlog) {
     share = min(lanes[index].backlog, left / (held.size - done))
