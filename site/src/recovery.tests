@@ -114,6 +114,37 @@ test "a backlog that's 0 now isn't gone for good until a pause has been made up"
   expect offer(stream, :one_minute) == Offer { changes: [], gone_in: 5 }
 }
 
+test "an offered plan's figures come true, and still hold long after the deadline" (
+  seed: u32,
+  allowed: Allowed,
+  deadline: Deadline,
+) {
+  set_time_limit(120s)
+  var stream = in_random_incident(seed)
+  offered = offer(stream, deadline, allowed) else return
+  gone_in = offered.gone_in else panic("a plan was offered that doesn't work")
+  lost_before = stream.lost()
+  for change in offered.changes { change.apply(edit stream) }
+  for second in 0..deadline.seconds + 400 {
+    if second >= gone_in - 1 { expect (stream.backlog() == 0) == (second >= gone_in) }
+    stream.tick()
+  }
+
+  expect stream.lost() - lost_before == offered.lost
+}
+
+test "the most plans that the page allows are all tried, on the longest backlog" {
+  set_time_limit(120s)
+  surge: List<Command> = [:set_traffic(400), :set_read_rate(20), :set_retention(290)]
+  var stream =
+    opened(:few_partitions, surge + [:kill(1), :kill(2), :kill(3), :flood(:acme, true)], 300)
+  stream.traffic.percent = 10
+  stream.traffic.flood_rate = 20
+  expect candidates(stream, Allowed {}).size > 3000
+  offered = offer(stream, :fifteen_minutes) else panic("there's a plan")
+  expect offered.changes[..2] == [:set_read_rate(300), :set_retention(300)] and offered.lost > 0
+}
+
 // What follows is a slow model, from the ticket's words. It runs every plan on the stream itself.
 data Mix { rate: Int, splits: Bool, partitions: Size, readers: Size, keeps: Bool }
 
