@@ -1,8 +1,8 @@
 // A quick way to try a stream at many read rates and retentions.
 //
-// There can be over 4,000 plans, which is too many to run on the stream itself. But who reads what,
-// and when, doesn't depend on those two settings, and a handover never changes a backlog. So a
-// trial takes its readers from one real run, and after that only has to count messages.
+// There can be nearly 4,000 plans, which is too many to run on the stream itself. But who reads
+// what, and when, doesn't depend on those two settings, and a handover never changes a backlog. So
+// a trial takes its readers from one real run, and after that only has to count messages.
 import ./partition { Partition }
 import ./settings { ReadRate, Retention }
 import ./stream { Stream }

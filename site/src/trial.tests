@@ -2,6 +2,7 @@ import random
 import ./advice
 import ./command { Command }
 import ./helpers { Wait, in_random_incident, played, settled }
+import ./reading
 
 // Gives a trial's answer by running the stream itself, all the way to the deadline.
 fn on_the_stream(
@@ -70,4 +71,16 @@ test "an empty stream still needs a reader with time to spare" {
   var quiet = Stream(6)
   quiet.traffic.percent = 0
   expect Trial(quiet).run(100, 120, 60) is none
+}
+
+test "a trial shares out a reader's time as the stream does, even between equal backlogs" {
+  // P0 and P4 are both sent 40 a second, so they tie for any message that's left over.
+  var stream = Stream(6)
+  stream.add_readers(1)
+  stream.run(3)
+  read_rate: ReadRate = each(20..301)
+  var lanes = Trial(copy stream).waiting, partitions = copy stream.partitions
+  read(edit lanes, stream.held_by(1), read_rate)
+  reading.read_for_a_second(edit partitions, 1, read_rate)
+  expect lanes.map(lane => lane.backlog) == partitions.map(lane => Int(lane.backlog()))
 }
