@@ -31,7 +31,7 @@ pub view KeyTable() {
   ]
   live table = data_table.table(@rows, row => row.sender.name, @columns, default_sort: "-backlog")
 
-  <data_table.Table class="keys" table={@table} label="Keys" cards={false}>
+  <data_table.Table class="key-table" table={@table} label="Keys" cards={false}>
     view cell(row, field) {
       match field {
         "sender" => {
