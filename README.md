@@ -2,7 +2,8 @@
 
 A console over a simulated message stream, for showing why adding readers doesn't always clear a
 backlog. Each partition is a lane in which messages drift toward the edge where they expire. The
-page counts down to the first loss, names the cause, and offers a remedy.
+page counts down to the first loss, names the cause, and offers a remedy, or a whole plan for a
+deadline.
 
 It's written in Stet, whose pages are experimental. It has no server, and saves nothing.
 
@@ -48,8 +49,8 @@ deadline that could be met with the same switches, or says that none could.
 
 ## The rules, and how each is checked
 
-The proofs are about the simulation and the advice, for calls that return. That the page calls them
-with the right values, and what it draws and says, is only tested.
+The proofs are about the simulation, the advice and the planner, for calls that return. That the
+page calls them with the right values, and what it draws and says, is only tested.
 
 **A partition never has two readers at once.** A partition has room for one reader's name.
 
@@ -123,9 +124,33 @@ counts only what's lost in the next 15 minutes.
   takes fewer moves.
 - Only tested: what the log says of the moves.
 
+**A plan's figures are exactly what happens if it's applied and nothing else changes.** They come
+from running a copy of the stream with the plan applied, and so do those for changing nothing.
+
+- Proved: the backlog and the loss are the stream's own at the deadline. The backlog is 0 from the
+  time that's given until the deadline, and isn't 0 a second earlier.
+- Only tested: that it stays 0 after the deadline, that the changes made are the ones listed, and
+  which keys are said to lose their order.
+
+**No plan adds readers while the backlog comes from one partition that already has its own reader.**
+
+- Proved: in that state, applying the plan that's offered leaves no reader that wasn't there before.
+
+**No allowed plan that works is better than the one offered, and the planner says that none works
+only when that's true.** There can be nearly 4,000 plans, so each gets a quick trial run that only
+counts messages. At the limits, an answer takes about 0.4 seconds in Chromium, as measured by hand.
+
+- Proved, going by the trial runs: the plan that's offered is allowed and works, and no allowed plan
+  that works loses less or wins the tie. If none is offered then none works, and the deadline that's
+  named is the shortest that could be met, or none could be.
+- Only tested: that a trial run matches the stream, and which keys are overloaded. A slow model runs
+  every plan on the stream itself, in random incidents, and has to give the same answer.
+
 ## What I decided where the brief is silent
 
-- A partition has its "own reader" if that reader holds no other.
+- A partition has its "own reader" if that reader holds no other. A killed reader counts until it's
+  dropped, so for up to 6 seconds the planner may refuse to replace it, and says why.
+- The planner opens at 5:00 with every switch on, each time.
 - A reader that would sit idle is never advised. That's so even just after a spare reader is killed,
   when a rebalance pauses every partition, and a join could spare one pause and a few messages.
 - If the readers have time to spare but would catch up too late, the advice is to keep messages for
@@ -157,6 +182,7 @@ It's all in site/src. These files have the rules, and no state or views:
 | assignment, rebalancing, reading | Who gets a partition, how it's handed over, and how it's read |
 | stream, command | The whole simulation, and what can be done to it |
 | forecast, advice | The countdown, and the diagnosis |
+| plan, trial, recovery | The plans that are allowed, a quick run of each, and the choice among them |
 
 session.stet has the page's state, and app.stet lays out the views. The longer lemmas are in
 site/src/proofs.
