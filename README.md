@@ -18,24 +18,38 @@ Pick one of the five lessons along the top and follow its blue button, or take o
 
 - Click a key to flood it. The Keys table marks the overloaded ones, and can split them.
 - Add readers or partitions. **Stop** shuts a reader down cleanly, and **Kill** crashes it.
-- Rewind every partition from the toolbar, or just one from the Positions table.
+- Rewind or skip every partition from the toolbar, or just one from the Positions table.
 - Press **Plan a recovery**, beside the advice, to see what would clear the backlog by a deadline.
 - Pause, step or speed up the clock, and change the rates under Settings.
 - Press `?` for a glossary and the shortcuts.
 
+## Skipping to the newest message
+
+A skip answers "Can't we just jump past the backlog?" It moves a partition's saved position, and its
+reader's place, to just after its newest message, so its backlog is 0. The partition keeps its
+reader and pauses for 3 seconds, as after a rewind. It works where the reader is dead, or there's
+none. **Skip all** skips every partition that has a backlog, and leaves the others alone. A button
+with nothing to skip is disabled. Each press makes one log entry, and leaves the lesson's script.
+Neither the advice nor the planner offers a skip.
+
+A skip deletes nothing and reads nothing. So a skipped message that nobody had read is still unread,
+and **it's lost when it expires**, like any other. The countdown and the planner's figures count it.
+A later rewind counts back from the saved position, as usual, and can save such a message. Reading
+it then isn't a repeat.
+
 ## Planning a recovery
 
 The planner answers "What would it take to clear this in five minutes?" While it's open, the stream
-stands still and can't be changed. Pick a deadline of 1:00, 2:00, 5:00, 10:00 or 15:00, and switch
-off any change that the customer wouldn't accept. A plan is any mix of the rest, or none, made in
-the same second and in this order:
+stands still and can't be changed. It opens at 5:00 with every switch on, each time. Pick a deadline
+of 1:00, 2:00, 5:00, 10:00 or 15:00, and switch off any change that the customer wouldn't accept. A
+plan is any mix of the rest, or none, made in the same second and in this order:
 
 1. Split all the keys that are now marked overloaded.
 2. Read faster, at any higher rate that the slider offers.
 3. Keep messages for 5:00.
 4. Grow to more partitions, up to 8, in one rebalance.
 5. Add readers in one rebalance, up to one living reader for each partition. None are added if the
-   backlog comes from one partition that has its own reader, judged before any change.
+   backlog comes from one partition that has a living reader of its own, judged before any change.
 
 A plan works if, at the deadline, the backlog is 0 and every partition has a reader that isn't sent
 too much. The planner offers the one that loses the fewest messages by then. Ties go to the lowest
@@ -66,6 +80,11 @@ has expired.
   that a living reader had reached when it let go, or what a dead one had saved before it died. A
   dead reader neither reads nor saves, never comes back, and is dropped when its time is up.
 - Only tested: that readers save at the set interval, and how far back a rewind goes.
+
+**A skip leaves its partition with no backlog, and changes no other partition.**
+
+**Whoever takes over a skipped partition starts no earlier than the skip,** unless it has been
+rewound since.
 
 **Messages that expire unread are counted exactly.**
 
@@ -132,7 +151,8 @@ from running a copy of the stream with the plan applied, and so do those for cha
 - Only tested: that it stays 0 after the deadline, that the changes made are the ones listed, and
   which keys are said to lose their order.
 
-**No plan adds readers while the backlog comes from one partition that already has its own reader.**
+**No plan adds readers while the backlog comes from one partition that has a living reader of its
+own.**
 
 - Proved: in that state, applying the plan that's offered leaves no reader that wasn't there before.
 
@@ -148,9 +168,8 @@ counts messages. At the limits, an answer takes about 0.4 seconds in Chromium, a
 
 ## What I decided where the brief is silent
 
-- A partition has its "own reader" if that reader holds no other. A killed reader counts until it's
-  dropped, so for up to 6 seconds the planner may refuse to replace it, and says why.
-- The planner opens at 5:00 with every switch on, each time.
+- A partition has its "own reader" if that reader is alive and holds no other. So a plan may replace
+  a killed reader, even before it's dropped.
 - A reader that would sit idle is never advised. That's so even just after a spare reader is killed,
   when a rebalance pauses every partition, and a join could spare one pause and a few messages.
 - If the readers have time to spare but would catch up too late, the advice is to keep messages for
@@ -164,8 +183,9 @@ counts messages. At the limits, an answer takes about 0.4 seconds in Chromium, a
 - Opening a lesson or starting over discards the stream that's on show, without asking.
 - Time moves in whole seconds, and rates are steady. So the countdown is exact, if nothing is
   changed. It looks 15 minutes ahead.
-- A partition that moves or is rewound pauses for 3 seconds. A killed reader keeps its partitions
-  for 6 seconds, or until the next rebalance. A living one saves before it hands a partition over.
+- A partition that moves, is rewound or is skipped pauses for 3 seconds. A killed reader keeps its
+  partitions for 6 seconds, or until the next rebalance. A living one saves before it hands a
+  partition over.
 - Assignment evens out the number of partitions, and not their traffic. A reader shares its time
   equally among those of its partitions that need it.
 - A message that was read once isn't lost, even if it expires while it waits to be read again.
