@@ -26,11 +26,11 @@ spec fn asks_for_readers(advice: Advice) -> Bool {
     or advice.finding is :no_readers | :too_few_readers(_) | :catching_up_too_late(_, _)
 }
 
-// The partition has more than half of the backlog, and a reader that holds no other.
+// The partition has more than half of the backlog, and a living reader that holds no other.
 spec fn has_most_with_own_reader(stream: Stream, index: Size) -> Bool {
   lanes = stream.partitions
   2 * lanes[index].backlog() > lanes.sum(lane => lane.backlog())
-    and lanes[index].reader is not none
+    and any reader in stream.readers { lanes[index].reader == reader.id and reader.is_alive() }
     and every other in 0..lanes.size {
       other == index or lanes[other].reader != lanes[index].reader
     }
@@ -72,6 +72,13 @@ pub fn advise(stream: Stream, is_loss_coming: Bool) -> Advice {
   // They aren't advised for a flood that one reader can't match, however small its backlog is yet.
   claim every index in 0..stream.partitions.size {
     if outruns_a_reader(stream, index) { stream.readers.is_empty() or not asks_for_readers(result) }
+  }
+
+  // While a dead reader holds a partition, the advice says so, and asks for nothing.
+  claim every reader in stream.readers {
+    if not reader.is_alive() and not stream.held_by(reader.id).is_empty() {
+      result.finding is :dead_reader(_) and result.remedy is none
+    }
   }
 
   // Nobody is told to pay for a reader that would sit idle.
@@ -265,6 +272,7 @@ fn is_source(stream: Stream, index: Size) -> Bool {
 
 pub fn has_own_reader(stream: Stream, index: Size) -> Bool {
   reader = stream.partitions[index].reader else return false
+  if not stream.living_readers().any(living => living.id == reader) { return false }
   for other, lane in stream.partitions {
     if other != index and lane.reader == reader { return false }
   }

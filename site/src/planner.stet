@@ -136,8 +136,7 @@ view Refusal(deadline: Deadline, longer: Deadline?) {
 }
 
 view LoneSource(index: Size) {
-  live lane = session.current.partitions[index]
-  live there = @lane.backlog()
+  live there = session.current.partitions[index].backlog()
   live total = session.current.backlog()
 
   <p class="lone-source">
@@ -145,9 +144,6 @@ view LoneSource(index: Size) {
     " reader. P{index} has "
     if @there == @total { "all" } else { "{@there.with_commas()} of the" }
     " {@total.with_commas()}."
-    if not session.current.living_readers().any(reader => @lane.reader == reader.id) {
-      " That reader is dead, but keeps P{index} until the group drops it."
-    }
   </p>
 }
 

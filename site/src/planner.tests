@@ -102,15 +102,28 @@ test "the planner says why it adds no readers for a lone partition" {
   }
 }
 
-test "a lone partition's reader counts until it's dropped, even if it's dead" {
+test "a dead reader elsewhere doesn't let a plan add readers for a lone partition" {
   tab = open_paused()
   tab.click("Add reader")
-  tab.click("Kill reader 1")
+  tab.click("Kill reader 4")
   step(tab, 1)
   tab.click("Plan a recovery")
-  expect tab.texts(css(".lone-source"))[0].ends_with(
-    "P0 has 5,440 of the 5,468. That reader is dead, but keeps P0 until the group drops it."
-  )
+  expect tab.texts(css(".lone-source"))[0].ends_with("P0 has 5,340 of the 5,368.")
+  expect tab.is_visible("Apply plan") and not tab.has_text(css(".offer"), "reader")
+}
+
+test "a plan may replace a lone partition's reader once it's killed, before it's dropped" {
+  tab = open_lesson("Free play")
+  for _ in 0..3 { tab.click("Add reader") }
+  step(tab, 10)
+  tab.type("Usual traffic", "180")
+  tab.click("Kill reader 3")
+  step(tab, 3)
+  expect tab.texts(css(".verdict :is(h2, button)"))
+    == ["Reader 3 is dead, but the group doesn't know yet"]
+  tab.click("Plan a recovery")
+  expect offered(tab) == ["Add 1 reader", "0:25", "0"]
+  expect order(tab) == ["No key loses its order."] and not tab.is_visible(css(".lone-source"))
 }
 
 test "a plan that grows names the keys that move" {

@@ -59,7 +59,7 @@ pub fn answer(stream: Stream, allowed: Allowed, deadline: Deadline) -> Answer {
     }
   }
 
-  // Nobody is sold readers for a backlog that comes from one partition that has its own.
+  // Nobody is sold readers for a backlog that comes from one partition that has a living one.
   claim every index in 0..stream.partitions.size {
     if advice.is_source_with_own_reader(stream, index) and result is :best(best) {
       if best.tried_on(stream) returns after {

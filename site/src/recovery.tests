@@ -155,6 +155,7 @@ fn every_mix(stream: Stream, allowed: Allowed) -> List<Mix> {
     lane => 4 * lane.backlog() > 3 * stream.backlog()
       and lane.reader is some(id)
       and stream.held_by(id).size == 1
+      and stream.living_readers().any(reader => reader.id == id)
   )
   var mixes = List<Mix>()
   for rate in stream.settings.read_rate..=300 {
