@@ -2,9 +2,12 @@
 //
 // Messages are numbered from 0 as they arrive, and each position is the number of a message:
 //
-//     oldest        saved      position      first_unread         end
-//       |-- done with --|- unsaved -|-- to repeat --|-- never read --|
+//     oldest          saved      position            end
+//       |-- done with --|- unsaved -|---- backlog ----|
+//
+// Which of them have ever been read is kept apart, since a position can move without reading.
 import ./traffic { Batch, Key }
+import ./unread { Unread }
 
 pub type ReaderId = Int
 
@@ -19,8 +22,8 @@ pub type Partition {
   pub readonly oldest: Size = 0,
   pub readonly saved: Size = 0,
   pub readonly position: Size = 0,
-  pub readonly first_unread: Size = 0,
   pub readonly end: Size = 0,
+  pub readonly never_read: Unread = Unread(),
   pub readonly delivered: Size = 0,
   pub readonly repeated: Size = 0,
   pub readonly lost: Size = 0,
@@ -28,10 +31,10 @@ pub type Partition {
   pub readonly has_just_lost: Bool = false,
 }
   // The saved position may be older than the oldest message, since messages expire regardless.
-  claim max(@oldest, @saved) <= @position <= @first_unread <= @end
+  claim max(@oldest, @saved) <= @position <= @end and @never_read.rest <= @end
   claim @end - @oldest == @batches.sum(batch => batch.size)
   // Every message that ever arrived has been read, has been lost, or is still waiting.
-  claim @end == @delivered + @lost + (@end - @first_unread)
+  claim @end == @delivered + @lost + @unread()
   // Whoever reads next after a pause, or after a time with no reader, starts from what was saved.
   claim if @pause_left > 0 or @reader is none { @position == max(@saved, @oldest) }
 
@@ -40,14 +43,15 @@ pub fn Partition.new() -> Partition { Partition {} }
 // Returns how many messages the reader has ahead of it, including those that it will repeat.
 pub fn Partition.backlog(self) -> Size { @end - @position }
 
-pub fn Partition.unread(self) -> Size { @end - @first_unread }
+pub fn Partition.unread(self) -> Size { @never_read.count(@oldest, @end) }
 
 pub spec fn Partition.reads(self) -> Int { @delivered + @repeated }
 
 // No message has arrived, been read, expired or been lost since it was `before`.
 pub spec fn Partition.has_same_messages(self, before: Partition) -> Bool {
   identical(@batches, before.batches)
-    and (@oldest, @first_unread, @end) == (before.oldest, before.first_unread, before.end)
+    and identical(@never_read, before.never_read)
+    and (@oldest, @end) == (before.oldest, before.end)
     and (@delivered, @repeated, @lost) == (before.delivered, before.repeated, before.lost)
     and @has_just_lost == before.has_just_lost
 }
@@ -76,10 +80,11 @@ pub spec fn Partition.is_a_second_older(
   arrival: Batch,
   retention: Size,
 ) -> Bool {
-  never_read_from = before.first_unread + (@delivered - before.delivered)
+  read_to = before.position + (@reads() - before.reads())
   @batches == ([arrival] + before.batches)[..min(retention, before.batches.size + 1)]
     and @end == before.end + arrival.size
-    and @lost - before.lost == range_list(before.oldest, @oldest).count(n => n >= never_read_from)
+    and @lost - before.lost == range_list(before.oldest, @oldest)
+      .count(n => before.never_read.has(n) and not before.position <= n < read_to)
     and @has_just_lost == (@lost > before.lost)
 }
 
@@ -87,17 +92,18 @@ pub spec fn Partition.is_after_arrival(self, before: Partition, batch: Batch) ->
   @batches == [batch] + before.batches
     and @end == before.end + batch.size
     and (@reader, @pause_left, @saved) == (before.reader, before.pause_left, before.saved)
-    and (@oldest, @position, @first_unread) == (before.oldest, before.position, before.first_unread)
+    and (@oldest, @position) == (before.oldest, before.position)
+    and identical(@never_read, before.never_read)
     and (@delivered, @repeated, @lost) == (before.delivered, before.repeated, before.lost)
 }
 
 pub spec fn Partition.is_after_aging(self, before: Partition, retention: Size) -> Bool {
   @batches == before.batches[..min(retention, before.batches.size)]
     and @lost - before.lost
-      == range_list(before.oldest, @oldest).count(n => n >= before.first_unread)
+      == range_list(before.oldest, @oldest).count(n => before.never_read.has(n))
     and @has_just_lost == (@lost > before.lost)
-    and (@position, @first_unread)
-      == (max(before.position, @oldest), max(before.first_unread, @oldest))
+    and @position == max(before.position, @oldest)
+    and @never_read.is_without(before.never_read, before.oldest, @oldest)
     and @pause_left == max(before.pause_left - 1, 0)
     and (@reader, @saved, @end) == (before.reader, before.saved, before.end)
     and (@delivered, @repeated) == (before.delivered, before.repeated)
@@ -115,16 +121,16 @@ pub fn Partition.consume(edit self, reader: ReaderId, limit: Size) {
   spec is_allowed = old @reader == reader and old @pause_left == 0
   claim if not is_allowed { identical(self, old self) }
   claim if is_allowed { @position == min(old @position + limit, @end) }
-  claim @repeated - old @repeated == min(@position, old @first_unread) - old @position
-  claim @first_unread == max(old @first_unread, @position) and @lost == old @lost
+  claim @repeated - old @repeated
+    == range_list(old @position, @position).count(n => not (old @never_read).has(n))
+  claim @never_read.is_without(old @never_read, old @position, @position) and @lost == old @lost
 
   if @reader != reader or @pause_left > 0 { return }
   count = min(limit, @backlog())
-  repeats = min(count, @first_unread - @position)
+  first_reads = @never_read.remove(@position, @position + count)
   @position += count
-  @first_unread += count - repeats
-  @delivered += count - repeats
-  @repeated += repeats
+  @delivered += first_reads
+  @repeated += count - first_reads
 }
 
 pub fn Partition.save(edit self) { @saved = @position }
@@ -138,18 +144,17 @@ pub fn Partition.expire(edit self, retention: Size) {
   claim @batches == (old @batches)[..min(retention, old @batches.size)]
 
   // What's lost is each dropped message that nobody had read, and no other.
-  claim @lost - old @lost == range_list(old @oldest, @oldest).count(n => n >= old @first_unread)
+  claim @lost - old @lost == range_list(old @oldest, @oldest).count(n => (old @never_read).has(n))
 
   @has_just_lost = false
   if @batches.size <= retention { return }
-  @oldest += @batches[retention..].sum(batch => batch.size)
+  dropped = @batches[retention..].sum(batch => batch.size)
+  newly_lost = @never_read.remove(@oldest, @oldest + dropped)
+  @oldest += dropped
   @batches.truncate(retention)
   @position = max(@position, @oldest)
-  if @first_unread < @oldest {
-    @lost += @oldest - @first_unread
-    @first_unread = @oldest
-    @has_just_lost = true
-  }
+  @lost += newly_lost
+  @has_just_lost = newly_lost > 0
 }
 
 // Forgets the progress that wasn't saved, as a reader does when it dies.
@@ -180,7 +185,7 @@ fn Partition.seconds_after(self, position: Size) -> Size {
 pub fn Partition.rewind(edit self, seconds: Size) {
   // A rewind never skips a message, and never brings a lost one back.
   claim @saved == @position <= old @position
-  claim @lost == old @lost and @first_unread == old @first_unread and @reader == old @reader
+  claim @lost == old @lost and identical(@never_read, old @never_read) and @reader == old @reader
 
   @hand_over(@reader)
   batch_count = min(@seconds_after(@position) + seconds, @batches.size)
