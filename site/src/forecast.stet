@@ -99,8 +99,10 @@ pub fn Forecast.new(take stream: Stream) -> Forecast {
 // By now every pause and timeout is long over, so a partition that's keeping up always will.
 // That's only tested, so neither the first loss nor `is_safe` rests on it.
 fn Forecast.is_decided(self, stream: Stream) -> Bool {
-  stream.indexes()
-    .all(index => @losses_in[index] is not none or stream.partitions[index].backlog() == 0)
+  stream.indexes().all(index => {
+    lane = stream.partitions[index]
+    @losses_in[index] is not none or (lane.backlog() == 0 and lane.skipped() == 0)
+  })
 }
 
 pub data Loss { partition: Size, seconds: Size }

@@ -76,3 +76,21 @@ test "a partition that lost some earlier isn't losing again until its countdown 
   stream.tick()
   expect Forecast(stream).is_losing(stream, 0)
 }
+
+test "skipped messages have a countdown, even if it's long and another partition's ends first" {
+  var stream = Command.set_retention(300).tried_on(settled(6))
+  stream.rewind(0, only: 1)
+  stream.run(3)
+  stream.skip()
+  stream.run(200)
+  stream.rewind(0, only: 4)
+  stream.run(3)
+  stream.skip()
+  stream.run(10)
+
+  // Each skipped what came in its pause. P1's oldest is 215 seconds old, and P4's is 12.
+  expect stream.backlog() == 0 and not stream.is_keeping_up()
+  expect Forecast(stream).losses_in == [none, 85, none, none, 288, none]
+  expect loss_ahead(copy stream) == 3 * 32 + 3 * 40
+  expect_forecast_to_come_true(stream)
+}

@@ -13,6 +13,7 @@ pub type Happening =
   | dropped(ReaderId)
   | rebalanced(Rebalance)
   | rewound(messages: Int)
+  | skipped(messages: Int)
   | grew(partition_count: Size)
 
 pub data Entry { second: Size, what: Happening }

@@ -11,7 +11,7 @@ import ./unread { Unread }
 
 pub type ReaderId = Int
 
-// A partition that changes hands, or is rewound, isn't read for this long.
+// A partition that changes hands, is rewound or is skipped, isn't read for this long.
 pub const pause_seconds = 3
 
 pub type Partition {
@@ -44,6 +44,9 @@ pub fn Partition.new() -> Partition { Partition {} }
 pub fn Partition.backlog(self) -> Size { @end - @position }
 
 pub fn Partition.unread(self) -> Size { @never_read.count(@oldest, @end) }
+
+// Returns how many unread messages are behind the reader, where only a rewind would reach them.
+pub fn Partition.skipped(self) -> Size { @never_read.count(@oldest, @position) }
 
 pub spec fn Partition.reads(self) -> Int { @delivered + @repeated }
 
@@ -192,6 +195,13 @@ pub fn Partition.rewind(edit self, seconds: Size) {
   first = @end - @batches[..batch_count].sum(batch => batch.size)
   @position = min(@position, first)
   @saved = @position
+}
+
+// Moves the saved position to just after the newest message, and restarts the reader from there.
+// Nothing is deleted or read, so what nobody had read is still lost when it expires.
+pub fn Partition.skip(edit self) {
+  @saved = @end
+  @hand_over(@reader)
 }
 
 // Returns how much of the backlog is one key's.

@@ -52,8 +52,22 @@ test "a rewind goes back by seconds of arrivals, and stops at the oldest message
   expect (partition.saved, partition.backlog(), partition.unread()) == (10, 40, 0)
 }
 
+test "what's skipped unread is lost when it expires, unless a rewind reads it first" {
+  var partition = fifty_messages()
+  partition.consume(1, 13)
+  partition.skip()
+  expect (partition.saved, partition.backlog(), partition.skipped(), partition.lost)
+    == (50, 0, 37, 0)
+  partition.rewind(2)
+  for _ in 0..3 { partition.count_down_pause() }
+  partition.consume(1, 20)
+  expect (partition.delivered, partition.repeated, partition.skipped()) == (33, 0, 17)
+  partition.expire(0)
+  expect (partition.lost, partition.unread()) == (17, 0)
+}
+
 type Few = Int where 0 <= it <= 6
-type Step = arrive(Few, Few) | consume(Few) | save | expire(Few) | restart | rewind(Few)
+type Step = arrive(Few, Few) | consume(Few) | save | expire(Few) | restart | rewind(Few) | skip
 data Message { sender: Key, second: Int, reads: Int = 0, is_expired: Bool = false }
 
 test "the counts match a model that follows every message" (steps: List<Step>) {
@@ -98,6 +112,10 @@ test "the counts match a model that follows every message" (steps: List<Step>) {
 
         next = saved
       }
+      :skip => {
+        partition.skip()
+        (saved, next) = (messages.size, messages.size)
+      }
     }
 
     next = max(next, messages.count(message => message.is_expired))
@@ -105,6 +123,8 @@ test "the counts match a model that follows every message" (steps: List<Step>) {
     expect partition.lost == messages.count(message => message.is_expired and message.reads == 0)
     expect partition.delivered == messages.count(message => message.reads > 0)
     expect partition.repeated == messages.sum(message => max(message.reads - 1, 0))
+    expect partition.skipped()
+      == messages[..next].count(message => not message.is_expired and message.reads == 0)
     expect partition.backlog_from(:acme)
       == messages[next..].count(message => message.sender == :acme)
   }

@@ -32,6 +32,10 @@ spec fn the_dead_stay_dead(before: [Reader], after: [Reader]) -> Bool {
   }
 }
 
+spec fn no_save_is_undone(before: [Partition], after: [Partition]) -> Bool {
+  before.size <= after.size and every index, was in before { after[index].saved >= was.saved }
+}
+
 pub type Stream {
   pub traffic: Traffic,
   pub settings: Settings,
@@ -61,6 +65,9 @@ pub type Stream {
   claim every method except [tick, run, run_one_second, let_readers_read] {
     @second == old @second and have_same_messages(old @partitions, @partitions)
   }
+  // Only a rewind moves a saved position back, and no reader is ever behind the saved position. So
+  // whoever takes over a skipped partition starts no earlier than the skip.
+  claim every method except [rewind] { no_save_is_undone(old @partitions, @partitions) }
   claim every method { the_dead_stay_dead(old @readers, @readers) }
 
 pub fn Stream.new(
@@ -88,6 +95,7 @@ pub fn Stream.is_being_read(self, index: Size) -> Bool {
 pub fn Stream.living_readers(self) -> List<Reader> { @readers.filter(reader => reader.is_alive()) }
 
 pub fn Stream.backlog(self) -> Int { @partitions.sum(lane => lane.backlog()) }
+pub fn Stream.skipped(self) -> Int { @partitions.sum(lane => lane.skipped()) }
 pub fn Stream.lost(self) -> Int { @partitions.sum(lane => lane.lost) }
 pub fn Stream.repeated(self) -> Int { @partitions.sum(lane => lane.repeated) }
 
@@ -96,13 +104,14 @@ pub spec fn Stream.has_same_losses(self, before: Stream) -> Bool {
     and every index, lane in @partitions { lane.lost == before.partitions[index].lost }
 }
 
-// Nobody is dead, nothing is paused or waiting, and no reader is sent more than it can read.
+// Nobody is dead, nothing is paused, waiting or left unread by a skip, and no reader is sent more
+// than it can read.
 pub fn Stream.is_keeping_up(self) -> Bool { @keeps_up_with(@traffic.batches(@partitions.size)) }
 
 fn Stream.keeps_up_with(self, arrivals: [Batch]) -> Bool {
   require arrivals.size == @partitions.size
 
-  @partitions.all(lane => lane.backlog() == 0 and lane.pause_left == 0)
+  @partitions.all(lane => lane.backlog() == 0 and lane.unread() == 0 and lane.pause_left == 0)
     and @readers.all(
       reader => reader.is_alive()
         and sent_to(@partitions, arrivals, reader.id) <= @settings.read_rate
@@ -342,12 +351,40 @@ pub fn Stream.kill(edit self, id: ReaderId) {
 
 // Rewinds the saved position of one partition, or of them all.
 pub fn Stream.rewind(edit self, seconds: Size, only: Size? = none) {
+  claim every index, was in old @partitions {
+    only is none or only == index or identical(@partitions[index], was)
+  }
+
   backlog_before = @backlog()
   for index in 0..@partitions.size {
     if only is none or only == index { @partitions[index].rewind(seconds) }
   }
 
   @note(:rewound(@backlog() - backlog_before))
+}
+
+// Skips one partition to its newest message, or them all. One with no backlog is left alone.
+pub fn Stream.skip(edit self, only: Size? = none) {
+  claim @partitions.size == old @partitions.size and @readers == old @readers
+  claim every index, was in old @partitions {
+    now = @partitions[index]
+    if (only is none or only == index) and was.backlog() > 0 {
+      now.backlog() == 0
+        and now.saved == was.end
+        and now.reader == was.reader
+        and (now.reader is none or now.pause_left == 3)
+    } else {
+      identical(now, was)
+    }
+  }
+
+  backlog_before = @backlog()
+  for index in 0..@partitions.size {
+    is_chosen = only is none or only == index
+    if is_chosen and @partitions[index].backlog() > 0 { @partitions[index].skip() }
+  }
+
+  if @backlog() < backlog_before { @note(:skipped(backlog_before - @backlog())) }
 }
 
 // Adds partitions. New messages are routed afresh, and the old ones stay where they are.

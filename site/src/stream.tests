@@ -85,6 +85,23 @@ test "rewinding one partition repeats its messages alone" {
   expect (stream.backlog(), stream.repeated(), stream.lost()) == (0, 440, 0)
 }
 
+test "skipping one partition pauses it alone, and one with no backlog isn't touched" {
+  var stream = settled(6)
+  for index in [1, 2] { stream.rewind(10, only: index) }
+  stream.run(3)
+  before = copy stream
+  stream.skip(only: 0)
+  expect stream == before
+  stream.skip(only: 2)
+  expect backlogs(stream) == [0, 13 * 32, 0, 0, 0, 0]
+  expect stream.partitions.map(lane => Int(lane.pause_left)) == [0, 0, 3, 0, 0, 0]
+  expect stream.log[before.log.size..] == [Entry { second: 33, what: :skipped(13 * 44) }]
+
+  // The ten seconds that were rewound had been read, and the three of the pause hadn't.
+  stream.run(200)
+  expect (stream.lost(), stream.repeated()) == (3 * 44, 10 * 32)
+}
+
 test "a new partition goes to an idle reader, and there are never more than eight" {
   var stream = settled(7)
   stream.grow_to(7)

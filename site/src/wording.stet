@@ -36,6 +36,7 @@ pub fn describe(what: Happening) -> Text {
     :dropped(reader) => "Reader {reader} didn't answer, and was dropped from the group."
     :rebalanced(rebalance) => describe_rebalance(rebalance)
     :rewound(count) => "A rewind put {messages(count)} back into the backlog."
+    :skipped(count) => "A skip took {messages(count)} out of the backlog."
     :grew(count) => "The stream grew to {count} partitions, so some keys have moved."
   }
 }
