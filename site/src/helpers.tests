@@ -59,7 +59,7 @@ pub fn after_random_surge(seed: u32) -> Stream {
 }
 
 // Returns a stream in the thick of an incident. There may be a flood that's still going, and in the
-// last few seconds a kill, a rewind, a rebalance or a new retention.
+// last few seconds a kill, a rewind, a skip, a rebalance or a new retention.
 pub fn in_random_incident(seed: u32) -> Stream {
   var stream = after_random_surge(seed), rng = random.new(seed ^ 0x5555)
   if rng.below(2) == 0 {
@@ -70,13 +70,21 @@ pub fn in_random_incident(seed: u32) -> Stream {
 
   for _ in 0..rng.below(5) {
     stream.run(rng.below(4))
-    match rng.below(8) {
+    match rng.below(11) {
       0 | 1 => stream.kill(1 + rng.below(4))
       2 => stream.stop(1 + rng.below(4))
       3 => stream.add_readers(1 + rng.below(3))
       4 => stream.grow_to(stream.partitions.size + 1)
       5 => stream.rewind(rng.below(300), only: rng.below(stream.partitions.size))
       6 => stream.settings.retention = 30 + 10 * rng.below(28)
+      7 => stream.skip()
+      8 | 9 => {
+        // The rewind may land among the skipped messages, or before them.
+        index = rng.below(stream.partitions.size)
+        stream.skip(only: index)
+        stream.run(rng.below(20))
+        stream.rewind(rng.below(150), only: index)
+      }
       else => stream.traffic.percent = 10 * rng.below(15)
     }
   }

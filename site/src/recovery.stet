@@ -14,7 +14,7 @@ pub table Deadline | seconds: Size {
 
 pub type Answer = best(Plan) | none_works(shortest_longer: Deadline?)
 
-// A plan that works for any deadline of at least `seconds`. It loses no more after that.
+// A plan that works for any deadline of at least `seconds`, and what it loses by the chosen one.
 data Candidate { plan: Plan, seconds: Size, lost: Int }
 
 // What a plan's trial run gives, if the plan works for the longest deadline.
@@ -32,8 +32,14 @@ spec fn can_be_met(stream: Stream, allowed: Allowed, deadline: Deadline) -> Bool
   any tried: Plan { works(stream, allowed, tried, deadline) }
 }
 
-spec fn is_better(stream: Stream, a: Plan, b: Plan) -> Bool {
-  (lost_a, lost_b) = (outcome(stream, a)?.lost else 0, outcome(stream, b)?.lost else 0)
+// The backlog's losses end when it's gone, but skipped messages go on expiring after that.
+spec fn lost_by(stream: Stream, tried: Plan, deadline: Deadline) -> Int {
+  (outcome(stream, tried)?.lost else 0)
+    + trial_of(stream, tried.layout).skipped_lost(tried.retention, deadline.seconds)
+}
+
+spec fn is_better(stream: Stream, a: Plan, b: Plan, deadline: Deadline) -> Bool {
+  (lost_a, lost_b) = (lost_by(stream, a, deadline), lost_by(stream, b, deadline))
   if lost_a != lost_b { return lost_a < lost_b }
   if a.read_rate != b.read_rate { return a.read_rate < b.read_rate }
   if a.layout.splits != b.layout.splits { return b.layout.splits }
@@ -48,7 +54,7 @@ spec fn is_better(stream: Stream, a: Plan, b: Plan) -> Bool {
 pub fn answer(stream: Stream, allowed: Allowed, deadline: Deadline) -> Answer {
   claim if result is :best(best) {
     works(stream, allowed, best, deadline) and every rival: Plan {
-      if works(stream, allowed, rival, deadline) { not is_better(stream, rival, best) }
+      if works(stream, allowed, rival, deadline) { not is_better(stream, rival, best, deadline) }
     }
   }
 
@@ -68,10 +74,14 @@ pub fn answer(stream: Stream, allowed: Allowed, deadline: Deadline) -> Answer {
     }
   }
 
-  found = candidates(stream, allowed)
+  found = candidates(stream, allowed, deadline)
   prove every tried: Plan {
     if allowed.permits(tried, stream) and outcome(stream, tried) is some(recovery) {
-      found.has(Candidate { plan: tried, seconds: recovery.seconds, lost: recovery.lost })
+      found.has(Candidate {
+        plan: tried,
+        seconds: recovery.seconds,
+        lost: lost_by(stream, tried, deadline),
+      })
     }
   }
 
@@ -87,16 +97,18 @@ fn rank(candidate: Candidate) -> (Int, Int, Bool, Int, Int, Int) {
   (candidate.lost, read_rate, layout.splits, layout.partitions, layout.new_readers, retention)
 }
 
-spec fn matches_its_trial(stream: Stream, candidate: Candidate) -> Bool {
-  outcome(stream, candidate.plan) == Recovery { seconds: candidate.seconds, lost: candidate.lost }
+spec fn matches_its_trial(stream: Stream, candidate: Candidate, deadline: Deadline) -> Bool {
+  outcome(stream, candidate.plan)?.seconds == candidate.seconds
+    and candidate.lost == lost_by(stream, candidate.plan, deadline)
 }
 
 // Tries every allowed plan. None is skipped as hopeless, since more of a change isn't always
 // better: another reader costs a pause, and another partition can put two busy keys together.
-fn candidates(stream: Stream, allowed: Allowed) -> List<Candidate> {
+fn candidates(stream: Stream, allowed: Allowed, deadline: Deadline) -> List<Candidate> {
   claim every candidate: Candidate {
     result.has(candidate)
-      == (allowed.permits(candidate.plan, stream) and matches_its_trial(stream, candidate))
+      == (allowed.permits(candidate.plan, stream)
+        and matches_its_trial(stream, candidate, deadline))
   }
 
   layouts = plan.layouts(stream, allowed)
@@ -107,20 +119,28 @@ fn candidates(stream: Stream, allowed: Allowed) -> List<Candidate> {
       found.has(candidate)
         == (is_done
           and allowed.permits(candidate.plan, stream)
-          and matches_its_trial(stream, candidate))
+          and matches_its_trial(stream, candidate, deadline))
     }
 
-    found.append(candidates_among(stream, layout, plan.plans_with(layout, stream, allowed)))
+    found.append(
+      candidates_among(stream, layout, plan.plans_with(layout, stream, allowed), deadline)
+    )
   }
 
   found
 }
 
 // Plans that have the same layout can share a trial.
-fn candidates_among(stream: Stream, layout: Layout, plans: [Plan]) -> List<Candidate> {
+fn candidates_among(
+  stream: Stream,
+  layout: Layout,
+  plans: [Plan],
+  deadline: Deadline,
+) -> List<Candidate> {
   proved require every mix in plans { mix.layout == layout }
   claim every candidate: Candidate {
-    result.has(candidate) == (plans.has(candidate.plan) and matches_its_trial(stream, candidate))
+    result.has(candidate)
+      == (plans.has(candidate.plan) and matches_its_trial(stream, candidate, deadline))
   }
 
   tried = trial_of(stream, layout)
@@ -128,7 +148,8 @@ fn candidates_among(stream: Stream, layout: Layout, plans: [Plan]) -> List<Candi
   for mix in plans {
     recovery =
       tried.run(mix.read_rate, mix.retention, Deadline.fifteen_minutes.seconds) else continue
-    found.push(Candidate { plan: mix, seconds: recovery.seconds, lost: recovery.lost })
+    lost = recovery.lost + tried.skipped_lost(mix.retention, deadline.seconds)
+    found.push(Candidate { plan: mix, seconds: recovery.seconds, lost })
   }
 
   found

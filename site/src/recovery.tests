@@ -114,6 +114,15 @@ test "a backlog that's 0 now isn't gone for good until a pause has been made up"
   expect offer(stream, :one_minute) == Offer { changes: [], gone_in: 5 }
 }
 
+test "skipped messages count against a plan if they expire by its deadline" {
+  // The 5,280 came in the last 33 seconds, so they expire from 1:28 to 2:00 from now.
+  var stream = opened(:hot_key, [:flood(:acme, false)])
+  stream.skip()
+  expect offer(stream, :one_minute) == Offer { changes: [], gone_in: 7 }
+  expect offer(stream, :two_minutes) == Offer { changes: [:set_retention(300)], gone_in: 7 }
+  expect offer(stream, :five_minutes) == Offer { changes: [], gone_in: 7, lost: 5280 }
+}
+
 test "an offered plan's figures come true, and still hold long after the deadline" (
   seed: u32,
   allowed: Allowed,
@@ -125,12 +134,18 @@ test "an offered plan's figures come true, and still hold long after the deadlin
   gone_in = offered.gone_in else panic("a plan was offered that doesn't work")
   lost_before = stream.lost()
   for change in offered.changes { change.apply(edit stream) }
+  var still_skipped = 0
   for second in 0..deadline.seconds + 400 {
+    if second == deadline.seconds {
+      expect stream.lost() - lost_before == offered.lost
+      still_skipped = stream.skipped()
+    }
+
     if second >= gone_in - 1 { expect (stream.backlog() == 0) == (second >= gone_in) }
     stream.tick()
   }
 
-  expect stream.lost() - lost_before == offered.lost
+  expect stream.lost() - lost_before == offered.lost + still_skipped
 }
 
 test "the most plans that the page allows are all tried, on the longest backlog" {
@@ -140,7 +155,7 @@ test "the most plans that the page allows are all tried, on the longest backlog"
     opened(:few_partitions, surge + [:kill(1), :kill(2), :kill(3), :flood(:acme, true)], 300)
   stream.traffic.percent = 10
   stream.traffic.flood_rate = 20
-  expect candidates(stream, Allowed {}).size > 3000
+  expect candidates(stream, Allowed {}, :fifteen_minutes).size > 3000
   offered = offer(stream, :fifteen_minutes) else panic("there's a plan")
   expect offered.changes[..2] == [:set_read_rate(300), :set_retention(300)] and offered.lost > 0
 }

@@ -6,29 +6,32 @@
 import ./partition { Partition }
 import ./settings { ReadRate, Retention }
 import ./stream { Stream }
+import ./unread { Unread }
 
 // For each reader, the partitions that it reads in one second.
 type Shift = List<List<Size>>
 
-// `newest[n]` is how many of the messages that are kept now came in the last n seconds.
-data Supply { inflow: Int, newest: List<Int> }
-
-data Waiting { backlog: Int, unread: Int }
+data Supply {
+  inflow: Int,
+  // `newest[n]` is how many of the messages that are kept now came in the last n seconds.
+  newest: List<Int>,
+  position: Size,
+  end: Size,
+  // A reader only goes forward in a trial, so this stays true of all that's ahead of it.
+  never_read: Unread,
+}
 
 pub type Trial {
   supplies: List<Supply>,
-  waiting: List<Waiting>,
   // There's one for each second until every pause and timeout is over. The last goes on for good.
   shifts: List<Shift>,
 }
 
-// After this many seconds, the backlog is 0 for good.
+// After this many seconds, the backlog is 0 for good, and this many of its messages are lost.
 pub data Recovery { seconds: Size, lost: Int }
 
 pub fn Trial.new(take stream: Stream) -> Trial {
   supplies = stream.indexes().map(index => supply(stream.partitions[index], stream.inflow(index)))
-  waiting =
-    stream.partitions.map(lane => Waiting { backlog: lane.backlog(), unread: lane.unread() })
   var shifts: List<Shift> = [shift(stream)]
   while stream.readers.any(reader => not reader.is_alive())
       or stream.partitions.any(lane => lane.pause_left > 0) {
@@ -36,13 +39,13 @@ pub fn Trial.new(take stream: Stream) -> Trial {
     shifts.push(shift(stream))
   }
 
-  Trial { supplies, waiting, shifts }
+  Trial { supplies, shifts }
 }
 
 fn supply(lane: Partition, inflow: Size) -> Supply {
   var newest: List<Int> = [0]
   for age, batch in lane.batches { newest.push(newest[age] + batch.size) }
-  Supply { inflow, newest }
+  Supply { inflow, newest, position: lane.position, end: lane.end, never_read: lane.never_read }
 }
 
 fn shift(stream: Stream) -> Shift {
@@ -57,29 +60,36 @@ fn Supply.kept_after(self, seconds: Int, retention: Retention) -> Int {
   @inflow * seconds + @newest[min(retention - seconds, @newest.size - 1)]
 }
 
+fn Supply.end_after(self, seconds: Int) -> Int { @end + @inflow * seconds }
+
+// Returns how many skipped messages expire unread by the deadline. No read rate changes that.
+pub fn Trial.skipped_lost(self, retention: Retention, deadline: Size) -> Int {
+  @supplies.sum(given => {
+    oldest = given.end_after(deadline) - given.kept_after(deadline, retention)
+    given.never_read.count(0, min(oldest, given.position))
+  })
+}
+
+fn Trial.backlogs(self) -> List<Int> { @supplies.map(given => given.end - given.position) }
+
 // Returns none unless, by the deadline, the backlog is 0 and every partition has a reader that
 // isn't sent too much.
 pub fn Trial.run(self, read_rate: ReadRate, retention: Retention, deadline: Size) -> Recovery? {
   loads = @shifts[@shifts.size - 1].map(held => held.sum(index => @supplies[index].inflow))
   if try loads.max() >= read_rate { return none }
-  var lanes = copy @waiting, lost = 0
+  var backlogs = @backlogs(), lost = 0
   for second in 1..=deadline {
+    for index, given in @supplies { backlogs[index] += given.inflow }
+    for held in @shifts[min(second, @shifts.size) - 1] { read(edit backlogs, held, read_rate) }
     for index, given in @supplies {
-      lanes[index].backlog += given.inflow
-      lanes[index].unread += given.inflow
-    }
-
-    for held in @shifts[min(second, @shifts.size) - 1] { read(edit lanes, held, read_rate) }
-    for index, given in @supplies {
-      edit lane = lanes[index]
       kept = given.kept_after(second, retention)
-      lane.unread = min(lane.unread, lane.backlog)
-      lost += max(lane.unread - kept, 0)
-      lane.unread = min(lane.unread, kept)
-      lane.backlog = min(lane.backlog, kept)
+      if backlogs[index] <= kept { continue }
+      end = given.end_after(second)
+      lost += given.never_read.count(end - backlogs[index], end - kept)
+      backlogs[index] = kept
     }
 
-    if second >= @shifts.size and lanes.all(lane => lane.backlog == 0) {
+    if second >= @shifts.size and backlogs.all(backlog => backlog == 0) {
       return Recovery { seconds: second, lost }
     }
   }
@@ -88,17 +98,17 @@ pub fn Trial.run(self, read_rate: ReadRate, retention: Retention, deadline: Size
 }
 
 // This shares a reader's time as `reading.read_for_a_second` does.
-fn read(edit lanes: List<Waiting>, held: [Size], read_rate: ReadRate) {
+fn read(edit backlogs: List<Int>, held: [Size], read_rate: ReadRate) {
   // Most readers in most plans have one partition, and it's much quicker not to sort that.
   if held is [only] {
-    lanes[only].backlog -= min(lanes[only].backlog, read_rate)
+    backlogs[only] -= min(backlogs[only], read_rate)
     return
   }
 
   var left: Int = read_rate
-  for done, index in held.sorted_by(index => lanes[index].backlog) {
-    share = min(lanes[index].backlog, left / (held.size - done))
-    lanes[index].backlog -= share
+  for done, index in held.sorted_by(index => backlogs[index]) {
+    share = min(backlogs[index], left / (held.size - done))
+    backlogs[index] -= share
     left -= share
   }
 }

@@ -35,7 +35,9 @@ fn expect_to_match(stream: Stream, spare: Size, retention: Retention) {
   heaviest = calm.readers.map(reader => advice.load_on(calm, reader.id)).max() else 0
   read_rate = (heaviest + spare).clamp(20, 300)
   real = on_the_stream(copy stream, read_rate, retention, 900)
+  skipped_lost = trial.skipped_lost(retention, 900)
   expect trial.run(read_rate, retention, 900)
+      .map(found => Recovery { ..found, lost: found.lost + skipped_lost })
     == real.map(found => Recovery { ..found, seconds: max(found.seconds, trial.shifts.size) })
 }
 
@@ -55,6 +57,23 @@ test "a trial matches the stream after any session" (
 ) {
   set_time_limit(120s)
   expect_to_match(played(session), spare, retention)
+}
+
+test "a trial knows how many skipped messages have expired at any second" (
+  seed: u32,
+  retention: Retention,
+) {
+  set_time_limit(120s)
+  var stream = in_random_incident(seed)
+  stream.skip()
+  stream.traffic.percent = 0
+  stream.traffic.flooded = Set()
+  stream.settings.retention = retention
+  (trial, lost_before) = (Trial(copy stream), stream.lost())
+  for second in 1..=300 {
+    stream.run(1)
+    expect trial.skipped_lost(retention, second) == stream.lost() - lost_before
+  }
 }
 
 test "a backlog that's gone in the deadline's last second counts" {
@@ -79,8 +98,8 @@ test "a trial shares out a reader's time as the stream does, even between equal 
   stream.add_readers(1)
   stream.run(3)
   read_rate: ReadRate = each(20..301)
-  var lanes = Trial(copy stream).waiting, partitions = copy stream.partitions
-  read(edit lanes, stream.held_by(1), read_rate)
+  var backlogs = Trial(copy stream).backlogs(), partitions = copy stream.partitions
+  read(edit backlogs, stream.held_by(1), read_rate)
   reading.read_for_a_second(edit partitions, 1, read_rate)
-  expect lanes.map(lane => lane.backlog) == partitions.map(lane => Int(lane.backlog()))
+  expect backlogs == partitions.map(lane => Int(lane.backlog()))
 }
