@@ -81,6 +81,8 @@ pub fn advise(stream: Stream, is_loss_coming: Bool) -> Advice {
     }
   }
 
+  claim result.remedy is not some(:skip(_))
+
   // Nobody is told to pay for a reader that would sit idle.
   claim if result.remedy is some(:add_readers(count)) {
     1 <= count and stream.living_readers().size + count <= stream.partitions.size

@@ -9,6 +9,7 @@ pub type Command =
   | stop(ReaderId)
   | kill(ReaderId)
   | rewind(seconds: Size, only: Size?)
+  | skip(only: Size?)
   | grow_to(Size)
   | flood(Key, Bool)
   | split(Key, Bool)
@@ -31,6 +32,7 @@ pub fn Command.apply(self, edit stream: Stream) {
     :stop(reader) => stream.stop(reader)
     :kill(reader) => stream.kill(reader)
     :rewind(seconds, only) => stream.rewind(seconds, only)
+    :skip(only) => stream.skip(only)
     :grow_to(partition_count) => stream.grow_to(partition_count)
     :flood(sender, is_on) => mark(edit stream.traffic.flooded, sender, is_on)
     :split(sender, is_on) => mark(edit stream.traffic.split, sender, is_on)

@@ -1,3 +1,4 @@
+import random
 import ./helpers { Wait, played, settled }
 import ./stream { PartitionCount }
 
@@ -95,6 +96,12 @@ fn Model.follow(edit self, command: Command, real: Stream) {
       @lanes[index].saved = real.partitions[index].saved
       @lanes[index].restart(@now)
     }
+    :skip(only) => for index in 0..@lanes.size {
+      edit lane = @lanes[index]
+      if (only is not none and only != index) or lane.next == lane.messages.size { continue }
+      lane.saved = lane.messages.size
+      lane.restart(@now)
+    }
     else => {}
   }
 }
@@ -157,11 +164,7 @@ fn Model.expect_same_totals(self, real: Stream) {
   expect real.backlog() == @lanes.sum(lane => lane.messages.size - lane.next)
 }
 
-test "the whole stream matches a model that follows every message" (
-  partition_count: PartitionCount,
-  session: List<(Command, Wait)>,
-) {
-  set_time_limit(120s)
+fn expect_to_match_the_model(partition_count: PartitionCount, session: [(Command, Wait)]) {
   var real = Stream(partition_count), model = Model { lanes: List.filled(partition_count, Lane {}) }
   opening: List<(Command, Wait)> = [(:set_retention(30), 20), (:add_readers(3), 5)]
   for (command, seconds) in opening + session {
@@ -179,4 +182,31 @@ test "the whole stream matches a model that follows every message" (
     model.expect_same_totals(real)
     expect run_at_once == real
   }
+}
+
+test "the whole stream matches a model that follows every message" (
+  partition_count: PartitionCount,
+  session: List<(Command, Wait)>,
+) {
+  set_time_limit(120s)
+  expect_to_match_the_model(partition_count, session)
+}
+
+test "so it does when skips, rewinds and handovers come close together" (seed: u32) {
+  set_time_limit(120s)
+  var rng = random.new(seed), session: List<(Command, Wait)> = [(:flood(:acme, true), 10)]
+  for _ in 0..12 {
+    only: Size? = if rng.below(2) == 0 { none } else { rng.below(3) }
+    command: Command = match rng.below(8) {
+      0..=2 => :skip(only)
+      3 | 4 => :rewind(rng.below(30), only)
+      5 => :kill(1 + rng.below(5))
+      6 => :stop(1 + rng.below(5))
+      else => :add_readers(1)
+    }
+
+    session.push((command, rng.below(10)))
+  }
+
+  expect_to_match_the_model(3, session)
 }

@@ -104,6 +104,8 @@ pub fn label(command: Command) -> Text {
     :stop(reader) => "Stop reader {reader} cleanly"
     :kill(reader) => "Crash reader {reader}"
     :rewind(seconds, _) => "Rewind by {seconds} seconds"
+    :skip(none) => "Skip all"
+    :skip(some(index)) => "Skip P{index}"
     :grow_to(count) => "Grow to {count} partitions"
     :flood(sender, true) => "Start flooding {sender.name}"
     :flood(sender, false) => "Stop flooding {sender.name}"

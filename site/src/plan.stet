@@ -128,6 +128,7 @@ pub fn Plan.keys_moved(self, stream: Stream) -> List<Key> {
 
 // Returns the changes, in the order that they're made.
 pub fn Plan.commands(self, stream: Stream) -> List<Command> {
+  claim every command in result { command is not :skip(_) }
   claim if @layout.new_readers == 0 {
     every command in result {
       command is :split(_, _) | :set_read_rate(_) | :set_retention(_) | :grow_to(_)

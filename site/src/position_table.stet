@@ -42,7 +42,7 @@ pub view PositionTable() {
     column("end", "Sent"),
     column("repeated", "Repeated"),
     column("lost", "Lost"),
-    data_table.actions_column("Rewind"),
+    data_table.actions_column("Rewind or skip", width: 88),
   ]
   live table = data_table.table(@rows, row => "{row.index}", @columns)
 
@@ -56,7 +56,10 @@ pub view PositionTable() {
         "end" => "{row.end.with_commas()}"
         "repeated" => "{row.repeated.with_commas()}"
         "lost" => "{row.lost.with_commas()}"
-        else => <RewindMenu index={row.index}/>
+        else => {
+          <RewindMenu index={row.index}/>
+          <SkipButton row={row}/>
+        }
       }
     }
   </data_table.Table>
@@ -68,6 +71,18 @@ view RewindMenu(index: Size) {
     view label() { <Icon name={icons.rewind}/> }
     <RewindItems only={index}/>
   </menus.Menu>
+}
+
+view SkipButton(row: PositionRow) {
+  <button
+    class="ghost icon small"
+    aria-label="Skip P{row.index}"
+    data-tip="Skip P{row.index}"
+    disabled={row.position == row.end}
+    on.click={session.run(:skip(row.index))}
+  >
+    <Icon name={icons.fast_forward}/>
+  </button>
 }
 
 fn ledger(lanes: [Partition]) -> Text {

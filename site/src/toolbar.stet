@@ -26,6 +26,10 @@ pub view Toolbar() {
     }
     <RewindItems only={none}/>
   </menus.Menu>
+  <button disabled={session.current.backlog() == 0} on.click={session.run(:skip(none))}>
+    <Icon name={icons.fast_forward}/>
+    "Skip all"
+  </button>
   <button
     disabled={@partition_count == max_partitions}
     on.click={session.run(:grow_to(@partition_count + 1))}
