@@ -7,6 +7,7 @@
   --waiting: light-dark(#2f7df0, #5b9dff);
   --flood: light-dark(#f59a23, #ffab40);
   --repeat: light-dark(#9b4de0, #c08cff);
+  --skipped: light-dark(#ee9aa2, #a8505a);
   --done: light-dark(#c3ccd9, #414b5c);
   --lost: light-dark(#e0313f, #ff5f6b);
   --well: light-dark(#f3f5f9, #0f1218);

@@ -55,7 +55,7 @@ pub fn explain(finding: Finding, stream: Stream, outlook: Forecast) -> Explanati
     )
   }
 
-  Explanation { title, detail }
+  Explanation { title, detail: detail + note_on_skipped(stream) }
 }
 
 fn about_load(stream: Stream, reader: ReaderId) -> Text {
@@ -86,6 +86,12 @@ fn note_on_idle(stream: Stream) -> Text {
 fn note_on_full_reader(stream: Stream) -> Text {
   reader = advice.full_reader(stream) else return ""
   " Meanwhile, reader {reader} {about_load(stream, reader)}"
+}
+
+// Without this, the countdown would run with nothing in the backlog to explain it.
+fn note_on_skipped(stream: Stream) -> Text {
+  if stream.skipped() == 0 { return "" }
+  " Skipping left {wording.messages(stream.skipped())} to expire unread."
 }
 
 fn note_on_clearing(outlook: Forecast) -> Text {

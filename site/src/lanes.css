@@ -54,6 +54,7 @@ small { color: var(--muted-foreground); font-size: 0.75rem; }
 .layer-waiting { color: var(--waiting); }
 .layer-flood { color: var(--flood); }
 .layer-repeat { color: var(--repeat); }
+.layer-skipped { color: var(--skipped); }
 .layer-done { color: var(--done); }
 .bars path { fill: currentColor; }
 .limit { stroke: var(--input); stroke-dasharray: 3 4; vector-effect: non-scaling-stroke; }

@@ -20,10 +20,10 @@ label { font-weight: 400; }
 .apply { grid-column: -2; justify-self: end; }
 
 section { display: grid; gap: 0.5rem; }
-section, .lone-source { padding: 0.7rem 0.9rem; border: 1px solid var(--border); border-radius: 10px; }
+section, .lone-source, .skipped { padding: 0.7rem 0.9rem; border: 1px solid var(--border); border-radius: 10px; }
 .offer { border-color: var(--success); background: var(--success-soft); }
 .refusal { border-color: var(--warning); background: var(--warning-soft); }
-.lone-source { border-color: transparent; background: var(--selected); }
+.lone-source, .skipped { border-color: transparent; background: var(--selected); }
 .order { display: grid; gap: 0.3rem; }
 
 h3, ol, li, dl, dd { margin: 0; }

@@ -56,6 +56,7 @@ pub view Planner() {
         :none_works(longer) => <Refusal deadline={@deadline} longer={longer}/>
       }
       if advice.lone_source(session.current) is some(index) { <LoneSource index={index}/> }
+      if session.current.skipped() > 0 { <Skipped/> }
       <Unchanged deadline={@deadline}/>
     </div>
     if @answer is :best(best) and best != Plan(session.current) {
@@ -144,6 +145,13 @@ view LoneSource(index: Size) {
     " reader. P{index} has "
     if @there == @total { "all" } else { "{@there.with_commas()} of the" }
     " {@total.with_commas()}."
+  </p>
+}
+
+view Skipped() {
+  <p class="skipped">
+    "Skipping left {wording.messages(session.current.skipped())} to expire unread. No plan goes back"
+    " for what was skipped, so keeping messages longer only puts that loss off."
   </p>
 }
 

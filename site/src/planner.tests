@@ -126,6 +126,23 @@ test "a plan may replace a lone partition's reader once it's killed, before it's
   expect order(tab) == ["No key loses its order."] and not tab.is_visible(css(".lone-source"))
 }
 
+test "the planner says that it can only put off the loss of skipped messages" {
+  tab = open_paused()
+  tab.click("Flood acme")
+  tab.click("Plan a recovery")
+  expect not tab.is_visible(css(".skipped"))
+  tab.click("Close")
+  tab.click("Skip all")
+  tab.click("Plan a recovery")
+  expect offered(tab) == ["0:07", "5,280"] and unchanged(tab) == ["0", "5,280"]
+  tab.click("2:00")
+  expect offered(tab) == ["Keep messages for 5:00", "0:07", "0"]
+  expect tab.texts(css(".skipped")) == [
+    "Skipping left 5,280 messages to expire unread. No plan goes back for what was skipped, so"
+      + " keeping messages longer only puts that loss off.",
+  ]
+}
+
 test "a plan that grows names the keys that move" {
   tab = open_lesson("Too few partitions")
   tab.click("Plan a recovery")

@@ -109,12 +109,15 @@ test "skipped messages are lost as they expire, at the end of the countdown" {
 
   // They came in the last 33 seconds, 160 in each.
   expect tab.texts(role(:timer)) == ["0:08"]
+  expect tab.texts(css(".verdict p"))
+    == ["Every message is read as it arrives. Skipping left 5,280 messages to expire unread."]
   step(tab, 7)
   expect (backlog(tab), lost(tab)) == ("0", "0")
   step(tab, 1)
   expect lost(tab) == "160" and tab.is_visible("Expiring unread now in P0")
   step(tab, 33)
   expect lost(tab) == "5,280" and tab.texts(role(:timer)) == ["Safe"]
+  expect tab.texts(css(".verdict p")) == ["Every message is read as it arrives."]
 }
 
 test "a rewind saves skipped messages, and reading them isn't a repeat" {

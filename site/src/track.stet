@@ -9,6 +9,7 @@ pub table Layer | label: Str {
   waiting       | "Unread"
   flood         | "Unread, from a flooded key"
   repeat        | "To be read again"
+  skipped       | "Skipped, never read"
   done          | "Read"
 }
 
@@ -26,9 +27,14 @@ pub fn full_height(stream: Stream) -> Int {
 pub fn paths(lane: Partition, flooded: Set<Key>) -> List<Text> {
   var drawn: List<Text> = List.filled(Layer.all.size, ""), newer = 0
   for age, batch in lane.batches {
-    unread = (lane.unread() - newer).clamp(0, batch.size)
+    end = lane.end - newer
     ahead = (lane.backlog() - newer).clamp(0, batch.size)
-    tops = [unread - flooded_among_last(batch, unread, flooded), unread, ahead, batch.size]
+
+    // A skip or a rewind lands between two batches, so a batch's unread messages are its last.
+    unread = lane.never_read.count(end - ahead, end)
+    skipped = lane.never_read.count(end - batch.size, end - ahead)
+    waiting = unread - flooded_among_last(batch, unread, flooded)
+    tops = [waiting, unread, ahead, ahead + skipped, batch.size]
     var bottom = 0
     for layer, top in tops {
       if top > bottom { drawn[layer].add("M{age} {-bottom}V{-top}h.75V{-bottom}z") }
