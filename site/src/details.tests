@@ -1,4 +1,4 @@
-import test_tabs { BrowserTab, css }
+import test_tabs { BrowserTab, css, role }
 import ./helpers { open_paused, step }
 
 with test_tabs
@@ -58,4 +58,41 @@ test "every column of the Keys table fits a phone" {
   boxes = tab.bounding_boxes(css(".details :is(th, td)"))
   expect boxes.size == 5 * 13
   expect boxes.all(box => box.width > 0.0 and box.x + box.width <= panel.x + panel.width + 0.5)
+}
+
+test "every figure and button of the Positions table is inside its panel" {
+  set_time_limit(120s)
+  tab = open_paused()
+  tab.click("Positions")
+  for width in [390, 768, 1024] {
+    tab.resize(width, 800)
+    panel = tab.bounding_box(css(".details [role=tabpanel]"))
+    boxes = tab.bounding_boxes(css(".positions tbody :is(td, button.icon)"))
+    expect boxes.size == 6 * (8 + 2) and not tab.overflows_horizontally(css(".positions"))
+    expect boxes.all(
+      box => box.width > 0.0
+        and box.x >= panel.x - 0.5
+        and box.x + box.width <= panel.x + panel.width + 0.5
+    )
+    expect not tab.bounding_box("Rewind P0").overlaps(tab.bounding_box("Skip P0"))
+  }
+}
+
+test "a partition can be skipped by keyboard alone on a phone, and the keys still work after" {
+  set_time_limit(120s)
+  tab = open_paused()
+  tab.resize(390, 800)
+  tab.focus("Keys")
+  tab.press("right")
+  expect tab.bounding_box("Skip P0").width > 0.0
+  for _ in 0..12 {
+    if not tab.is_focused(role(:button, "Skip P0")) { tab.press("tab") }
+  }
+
+  tab.press("enter")
+  expect tab.texts(css(".latest")) == ["3:00 A skip took 5,280 messages out of the backlog."]
+  tab.press("s")
+  expect tab.texts(css(".elapsed")) == ["3:01"]
+  tab.press("tab")
+  expect tab.is_focused(role(:button, "Rewind P1"))
 }

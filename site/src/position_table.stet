@@ -46,7 +46,7 @@ pub view PositionTable() {
   ]
   live table = data_table.table(@rows, row => "{row.index}", @columns)
 
-  <data_table.Table table={@table} label="Positions" cards={false}>
+  <data_table.Table table={@table} class="positions" label="Positions">
     view cell(row, field) {
       match field {
         "index" => "P{row.index}"
@@ -56,10 +56,10 @@ pub view PositionTable() {
         "end" => "{row.end.with_commas()}"
         "repeated" => "{row.repeated.with_commas()}"
         "lost" => "{row.lost.with_commas()}"
-        else => {
+        else => <div class="moves">
           <RewindMenu index={row.index}/>
           <SkipButton row={row}/>
-        }
+        </div>
       }
     }
   </data_table.Table>
