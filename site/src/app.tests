@@ -30,10 +30,11 @@ test "a presenter can drive it from the keyboard" {
   expect not tab.is_visible(css(".glossary"))
 }
 
-test "the help describes the planner" {
+test "the help describes the planner and the skip" {
   tab = open_tab("/")
   tab.click("Help")
   expect tab.has_text(css(".glossary"), "Press Plan a recovery, beside the advice, and pick a")
+  expect tab.has_text(css(".glossary"), "Press Skip all, or skip one in the Positions table.")
 }
 
 test "the page fits a phone and a tablet" {

@@ -69,6 +69,12 @@ view Glossary() {
     <dd>"The messages that the readers have ahead of them, including repeats."</dd>
     <dt>"Lost"</dt>
     <dd>"Every message expires in time. It's lost if nobody had ever read it."</dd>
+    <dt>"Skip"</dt>
+    <dd>
+      "Moves a partition's saved position to just after its newest message, so its backlog is 0, and"
+      " pauses it for {pause_seconds} seconds. Press Skip all, or skip one in the Positions table."
+      " Nothing is deleted, but what nobody had read is lost when it expires, unless you rewind to it."
+    </dd>
     <dt>"Recovery plan"</dt>
     <dd>
       "Press Plan a recovery, beside the advice, and pick a deadline and the changes that you'd"
