@@ -34,7 +34,7 @@ pub type Partition {
   claim max(@oldest, @saved) <= @position <= @end and @never_read.rest <= @end
   claim @end - @oldest == @batches.sum(batch => batch.size)
   // Every message that ever arrived has been read, has been lost, or is still waiting.
-  claim @end == @delivered + @lost + @unread()
+  claim @end == @delivered + @lost + @never_read.among(@oldest, @end)
   // Whoever reads next after a pause, or after a time with no reader, starts from what was saved.
   claim if @pause_left > 0 or @reader is none { @position == max(@saved, @oldest) }
 
@@ -43,7 +43,7 @@ pub fn Partition.new() -> Partition { Partition {} }
 // Returns how many messages the reader has ahead of it, including those that it will repeat.
 pub fn Partition.backlog(self) -> Size { @end - @position }
 
-pub fn Partition.unread(self) -> Size { @never_read.count(@oldest, @end) }
+pub fn Partition.unread(self) -> Size { @end - @delivered - @lost }
 
 // Returns how many unread messages are behind the reader, where only a rewind would reach them.
 pub fn Partition.skipped(self) -> Size { @never_read.count(@oldest, @position) }
@@ -115,6 +115,7 @@ pub spec fn Partition.is_after_aging(self, before: Partition, retention: Size) -
 pub fn Partition.append(edit self, take batch: Batch) {
   claim @unread() == old @unread() + batch.size and @lost == old @lost
 
+  proof unread.counts_join(@never_read, @oldest, @end, @end + batch.size)
   @end += batch.size
   @batches.insert(0, batch)
 }
@@ -131,6 +132,14 @@ pub fn Partition.consume(edit self, reader: ReaderId, limit: Size) {
   if @reader != reader or @pause_left > 0 { return }
   count = min(limit, @backlog())
   first_reads = @never_read.remove(@position, @position + count)
+  proof unread.count_after_removing(
+    old @never_read,
+    @never_read,
+    @position,
+    @position + count,
+    @oldest,
+    @end,
+  )
   @position += count
   @delivered += first_reads
   @repeated += count - first_reads
@@ -153,6 +162,15 @@ pub fn Partition.expire(edit self, retention: Size) {
   if @batches.size <= retention { return }
   dropped = @batches[retention..].sum(batch => batch.size)
   newly_lost = @never_read.remove(@oldest, @oldest + dropped)
+  proof unread.count_after_removing(
+    old @never_read,
+    @never_read,
+    @oldest,
+    @oldest + dropped,
+    @oldest,
+    @end,
+  )
+  proof unread.counts_join(@never_read, @oldest, @oldest + dropped, @end)
   @oldest += dropped
   @batches.truncate(retention)
   @position = max(@position, @oldest)
@@ -200,7 +218,7 @@ pub fn Partition.rewind(edit self, seconds: Size) {
 // Moves the saved position to just after the newest message, and restarts the reader from there.
 // Nothing is deleted or read, so what nobody had read is still lost when it expires.
 pub fn Partition.skip(edit self) {
-  @saved = @end
+  (@saved, @position) = (@end, @end)
   @hand_over(@reader)
 }
 

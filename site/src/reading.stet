@@ -8,6 +8,7 @@ pub spec fn was_only_read(was: Partition, now: Partition) -> Bool {
     and (now.oldest, now.end, now.lost) == (was.oldest, was.end, was.lost)
     and (now.reader, now.pause_left) == (was.reader, was.pause_left)
     and 0 <= now.position - was.position == now.reads() - was.reads()
+    and now.never_read.is_without(was.never_read, was.position, now.position)
 }
 
 pub spec fn waiting_for(partitions: [Partition], reader: ReaderId) -> Int {

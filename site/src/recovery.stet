@@ -14,8 +14,8 @@ pub table Deadline | seconds: Size {
 
 pub type Answer = best(Plan) | none_works(shortest_longer: Deadline?)
 
-// A plan that works for any deadline of at least `seconds`, and what it loses by the chosen one.
-data Candidate { plan: Plan, seconds: Size, lost: Int }
+// A plan that works for some deadline, and how many skipped messages it loses by the chosen one.
+data Candidate { plan: Plan, recovery: Recovery, skipped_lost: Int }
 
 // What a plan's trial run gives, if the plan works for the longest deadline.
 spec fn outcome(stream: Stream, tried: Plan) -> Recovery? {
@@ -34,8 +34,11 @@ spec fn can_be_met(stream: Stream, allowed: Allowed, deadline: Deadline) -> Bool
 
 // The backlog's losses end when it's gone, but skipped messages go on expiring after that.
 spec fn lost_by(stream: Stream, tried: Plan, deadline: Deadline) -> Int {
-  (outcome(stream, tried)?.lost else 0)
-    + trial_of(stream, tried.layout).skipped_lost(tried.retention, deadline.seconds)
+  (outcome(stream, tried)?.lost else 0) + skipped_lost_by(stream, tried, deadline)
+}
+
+spec fn skipped_lost_by(stream: Stream, tried: Plan, deadline: Deadline) -> Int {
+  trial_of(stream, tried.layout).skipped_lost(tried.retention, deadline.seconds)
 }
 
 spec fn is_better(stream: Stream, a: Plan, b: Plan, deadline: Deadline) -> Bool {
@@ -79,27 +82,30 @@ pub fn answer(stream: Stream, allowed: Allowed, deadline: Deadline) -> Answer {
     if allowed.permits(tried, stream) and outcome(stream, tried) is some(recovery) {
       found.has(Candidate {
         plan: tried,
-        seconds: recovery.seconds,
-        lost: lost_by(stream, tried, deadline),
+        recovery,
+        skipped_lost: skipped_lost_by(stream, tried, deadline),
       })
     }
   }
 
-  in_time = found.filter(candidate => candidate.seconds <= deadline.seconds)
+  in_time = found.filter(candidate => candidate.recovery.seconds <= deadline.seconds)
   if in_time.min_by(rank) is some(best) { return :best(best.plan) }
   :none_works(
-    Deadline.all.first_where(longer => found.any(candidate => candidate.seconds <= longer.seconds))
+    Deadline.all.first_where(
+      longer => found.any(candidate => candidate.recovery.seconds <= longer.seconds)
+    )
   )
 }
 
 fn rank(candidate: Candidate) -> (Int, Int, Bool, Int, Int, Int) {
   Plan { layout, read_rate, retention } = candidate.plan
-  (candidate.lost, read_rate, layout.splits, layout.partitions, layout.new_readers, retention)
+  lost = candidate.recovery.lost + candidate.skipped_lost
+  (lost, read_rate, layout.splits, layout.partitions, layout.new_readers, retention)
 }
 
 spec fn matches_its_trial(stream: Stream, candidate: Candidate, deadline: Deadline) -> Bool {
-  outcome(stream, candidate.plan)?.seconds == candidate.seconds
-    and candidate.lost == lost_by(stream, candidate.plan, deadline)
+  outcome(stream, candidate.plan) == candidate.recovery
+    and candidate.skipped_lost == skipped_lost_by(stream, candidate.plan, deadline)
 }
 
 // Tries every allowed plan. None is skipped as hopeless, since more of a change isn't always
@@ -148,8 +154,8 @@ fn candidates_among(
   for mix in plans {
     recovery =
       tried.run(mix.read_rate, mix.retention, Deadline.fifteen_minutes.seconds) else continue
-    lost = recovery.lost + tried.skipped_lost(mix.retention, deadline.seconds)
-    found.push(Candidate { plan: mix, seconds: recovery.seconds, lost })
+    skipped_lost = tried.skipped_lost(mix.retention, deadline.seconds)
+    found.push(Candidate { plan: mix, recovery, skipped_lost })
   }
 
   found

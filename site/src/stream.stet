@@ -7,6 +7,9 @@ import ./reading { has_caught_up, waiting_for }
 import ./rebalancing { is_handed_over, new_readers_start_from_saved }
 import ./settings { Settings }
 import ./traffic { Batch, Traffic }
+import ./unread
+
+part proofs/stream
 
 pub const max_partitions = 8
 pub const max_readers = 10
@@ -209,8 +212,27 @@ fn Stream.run_one_second(edit self, arrivals: [Batch]) {
   }
 
   if not @indexes().all(index => @is_being_read(index)) { @paused_seconds += 1 }
+  spec arrived = @partitions
   @let_readers_read()
+  spec after_reading = @partitions
   age_all(edit @partitions, @settings.retention)
+  prove every index, now in @partitions {
+    was = (old @partitions)[index]
+    now.is_a_second_older(was, arrivals[index], @settings.retention)
+      and if was.backlog() == 0 and was.unread() == 0 and after_reading[index].backlog() == 0 {
+        now.unread() == 0 and now.lost == was.lost
+      }
+  } by {
+    loses_just_the_unread(
+      (old @partitions)[index],
+      arrived[index],
+      after_reading[index],
+      now,
+      arrivals[index],
+      @settings.retention,
+    )
+  }
+
   prove every reader in @readers {
     sent_to(@partitions, arrivals, reader.id) == sent_to(old @partitions, arrivals, reader.id)
   }

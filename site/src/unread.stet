@@ -3,6 +3,8 @@
 // That's usually all from some number on. But a reader that skips ahead leaves a gap behind it, and
 // a rewind can land in the middle of that, so there can be any number of gaps.
 
+part proofs/unread
+
 // The messages from `from` up to, but not including, `to`.
 data Gap { from: Size, to: Size }
 
@@ -22,6 +24,10 @@ pub spec fn Unread.has(self, number: Int) -> Bool {
   number >= @rest or any gap in @gaps { gap.from <= number < gap.to }
 }
 
+pub spec fn Unread.among(self, from: Int, to: Int) -> Int {
+  range_list(from, to).count(number => @has(number))
+}
+
 pub spec fn Unread.is_without(self, before: Unread, from: Int, to: Int) -> Bool {
   every number: Int {
     @has(number) == (before.has(number) and not from <= number < to)
@@ -30,14 +36,14 @@ pub spec fn Unread.is_without(self, before: Unread, from: Int, to: Int) -> Bool 
 
 // Returns how many are unread from `from` up to, but not including, `to`.
 pub fn Unread.count(self, from: Size, to: Size) -> Size {
-  claim result == range_list(from, to).count(number => @has(number))
+  claim result == @among(from, to) by { sizes_add_up(self, from, to) }
 
   max(to - max(from, @rest), 0) + @gaps.sum(gap => max(min(to, gap.to) - max(from, gap.from), 0))
 }
 
 // Takes out those from `from` up to `to`, as they're read or expire. Returns how many there were.
 pub fn Unread.remove(edit self, from: Size, to: Size) -> Size {
-  claim result == range_list(from, to).count(number => (old self).has(number))
+  claim result == (old self).among(from, to)
   claim @is_without(old self, from, to)
 
   if to <= from { return 0 }
