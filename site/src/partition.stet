@@ -115,7 +115,6 @@ pub spec fn Partition.is_after_aging(self, before: Partition, retention: Size) -
 pub fn Partition.append(edit self, take batch: Batch) {
   claim @unread() == old @unread() + batch.size and @lost == old @lost
 
-  proof unread.counts_join(@never_read, @oldest, @end, @end + batch.size)
   @end += batch.size
   @batches.insert(0, batch)
 }

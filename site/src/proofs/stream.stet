@@ -16,15 +16,8 @@ proof fn loses_just_the_unread(
     now.unread() == 0 and now.lost == was.lost
   }
 
-  read_to = was.position + (now.reads() - was.reads())
-  count_same(
-    range_list(was.oldest, now.oldest),
-    n => after_reading.never_read.has(n),
-    n => was.never_read.has(n) and not was.position <= n < read_to,
-  )
   if was.backlog() == 0 and was.unread() == 0 and after_reading.backlog() == 0 {
     prove every n in was.oldest..was.end { not was.never_read.has(n) } by {
-      unread.counts_join(was.never_read, was.oldest, n, was.end)
       unread.counts_join(was.never_read, n, n + 1, was.end)
     }
 
