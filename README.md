@@ -69,8 +69,8 @@ page calls them with the right values, and what it draws and says, is only teste
 **A partition never has two readers at once.** A partition has room for one reader's name.
 
 - Proved: no two readers share a name, the name is always a current member's, and anyone else who
-  tries to read gets nothing. No partition is read faster than one reader can read, and a reader
-  skips no message that's still kept.
+  tries to read gets nothing. No partition is read faster than one reader can read, and as time
+  passes a reader misses no message that's still kept.
 - Only tested: how a reader that's short of time shares it out, and how long a pause lasts.
 
 **A new reader starts from the last saved position,** or from the oldest message if that position
@@ -83,17 +83,27 @@ has expired.
 
 **A skip leaves its partition with no backlog, and changes no other partition.**
 
+- Proved: a skipped partition has no backlog, has saved its newest position, keeps its reader, and
+  pauses for 3 seconds if it has one. Every other partition, and any that had no backlog, is left
+  just as it was. Neither the advice's button nor a plan is ever a skip.
+- Only tested: the log's entry, and which buttons are disabled.
+
 **Whoever takes over a skipped partition starts no earlier than the skip,** unless it has been
 rewound since.
+
+- Proved: a skip saves its position, nothing but a rewind moves a saved position back, and no reader
+  is ever behind it. A rewind of one partition changes no other.
 
 **Messages that expire unread are counted exactly.**
 
 - Proved: each second, the partitions get as many messages as the keys send. Each message is counted
   once, as read, lost or still unread. A second expires just the messages that have been kept for
   the set time, and adds to the lost just those that nobody had read, even if a reader times out in
-  it. No command, such as a join, a stop, a kill or a rewind, changes the lost count.
-- Only tested: the keys' rates, and how much of a backlog is each key's. Two models that follow
-  every message, of a partition and of the whole stream, check the counts as well.
+  it. That includes those that were skipped. No command, such as a join, a kill, a rewind or a skip,
+  changes the lost count, or which messages have been read.
+- Only tested: the keys' rates, how much of a backlog is each key's, and the count of skipped
+  messages that's shown. Two models that follow every message, of a partition and of the whole
+  stream, check the counts as well.
 
 **Adding readers is never advised when the backlog comes from one partition that already has its
 own reader.** The backlog "comes from" a partition when more than three quarters of it is there.
@@ -103,7 +113,8 @@ No readers are advised then, whatever is happening in the other partitions.
   of a partition that has its own reader and more than half of the backlog. It never asks for more
   readers than there are partitions. Nor does it ask for any while a partition is too much for one
   reader, unless there are none at all. It only blames a key, too few partitions or slow readers
-  when there is such a partition.
+  when there is such a partition. While a dead reader holds a partition, it says so and has no
+  button.
 - Only tested: the lessons' buttons.
 
 **When a partition with its own reader has more than half of the backlog, and at most three
@@ -163,8 +174,9 @@ counts messages. At the limits, an answer takes about 0.4 seconds in Chromium, a
 - Proved, going by the trial runs: the plan that's offered is allowed and works, and no allowed plan
   that works loses less or wins the tie. If none is offered then none works, and the deadline that's
   named is the shortest that could be met, or none could be.
-- Only tested: that a trial run matches the stream, and which keys are overloaded. A slow model runs
-  every plan on the stream itself, in random incidents, and has to give the same answer.
+- Only tested: that a trial run matches the stream, skipped messages included, and which keys are
+  overloaded. A slow model runs every plan on the stream itself, in random incidents, and has to give
+  the same answer.
 
 ## What I decided where the brief is silent
 
@@ -179,6 +191,11 @@ counts messages. At the limits, an answer takes about 0.4 seconds in Chromium, a
   never recovers from a pause. So there can be advice while the countdown says "Safe".
 - A key that isn't split is "overloaded" if its partition is too much for a reader, and the key
   either is too much by itself or sends at least twice the average. The advice splits no other key.
+- Skipped messages that nobody had read count as lost when they expire, and not at the skip. So the
+  countdown can run while the backlog is 0. Their lane draws them in pink, and the advice counts them.
+- Keeping messages longer only puts off the loss of skipped ones. The advice doesn't offer it while
+  there are any, since some would still be lost. A plan may, if that moves the loss past its
+  deadline, and the planner says that the loss is only put off.
 - A rewind counts back from the saved position, so whatever wasn't saved is read again as well.
 - Opening a lesson or starting over discards the stream that's on show, without asking.
 - Time moves in whole seconds, and rates are steady. So the countdown is exact, if nothing is
@@ -198,7 +215,7 @@ It's all in site/src. These files have the rules, and no state or views:
 | File | Job |
 |-|-|
 | traffic | Keys, their rates, and the partitions that they go to |
-| partition | One lane's messages, positions and counts |
+| partition, unread | One lane's messages, positions and counts, and which messages nobody has read |
 | assignment, rebalancing, reading | Who gets a partition, how it's handed over, and how it's read |
 | stream, command | The whole simulation, and what can be done to it |
 | forecast, advice | The countdown, and the diagnosis |
