@@ -63,14 +63,18 @@ deadline that could be met with the same switches, or says that none could.
 
 ## The rules, and how each is checked
 
-The proofs are about the simulation, the advice and the planner, for calls that return. That the
-page calls them with the right values, and what it draws and says, is only tested.
+The proofs are about the answers that the simulation, the advice and the planner give. They don't
+rule out a crash or a hang. Two more things are only tested, for all of the rules:
+
+- **The page:** that it passes on the right values, and what it draws and says.
+- **Trial runs:** the advice and the planner judge a change by simulating it ahead of time. The
+  proofs take each trial's result on trust, and tests check it against what then happens.
 
 **A partition never has two readers at once.** A partition has room for one reader's name.
 
 - Proved: no two readers share a name, the name is always a current member's, and anyone else who
-  tries to read gets nothing. No partition is read faster than one reader can read, and as time
-  passes a reader misses no message that's still kept.
+  tries to read gets nothing. No partition is read faster than one reader can read. Reading never
+  passes over a message that's still kept.
 - Only tested: how a reader that's short of time shares it out, and how long a pause lasts.
 
 **A new reader starts from the last saved position,** or from the oldest message if that position
@@ -84,7 +88,7 @@ has expired.
 **A skip leaves its partition with no backlog, and changes no other partition.**
 
 - Proved: a skipped partition has no backlog, has saved its newest position, keeps its reader, and
-  pauses for 3 seconds if it has one. Every other partition, and any that had no backlog, is left
+  starts a 3-second pause if it has one. Every other partition, and any that had no backlog, is left
   just as it was. Neither the advice's button nor a plan is ever a skip.
 - Only tested: the log's entry, and which buttons are disabled.
 
@@ -109,44 +113,46 @@ rewound since.
 own reader.** The backlog "comes from" a partition when more than three quarters of it is there.
 No readers are advised then, whatever is happening in the other partitions.
 
-- Proved: that holds for the advice's finding and its button. It only says "Another can't help it"
-  of a partition that has its own reader and more than half of the backlog. It never asks for more
-  readers than there are partitions. Nor does it ask for any while a partition is too much for one
-  reader, unless there are none at all. It only blames a key, too few partitions or slow readers
-  when there is such a partition. While a dead reader holds a partition, it says so and has no
-  button.
+- Proved: in that state, the advice neither calls for readers nor has a button that adds them. It
+  only says "Another can't help it" of a partition that has its own reader and more than half of the
+  backlog.
 - Only tested: the lessons' buttons.
 
-**When a partition with its own reader has more than half of the backlog, and at most three
-quarters, readers are advised if more would lose fewer messages,** unless keeping messages longer is
-advised. If a reader is sent too much, the advice asks for the fewest that end the overload, and
-saving messages may take more after that. If none is, it asks for the fewest that lose the least.
-Advice about a dead reader, or a partition that's too much for any one reader, comes first.
+**Nor are readers advised while a dead reader holds a partition, or a partition is too much for any
+one reader,** unless there are no readers at all.
 
-- Proved: with three quarters or less there, "Another can't help it" is never left without a button
-  when the trial runs show that more readers would lose less. With more than half there, readers are
-  only advised when they show that. The trials go up to one reader for each partition.
-- Only tested: that the trial runs match what then happens, which button and words are given, and
-  how many readers are asked for.
+- Proved: that rule. While a dead reader holds a partition, the advice says so and has no button. It
+  only blames a key, too few partitions or slow readers when a partition is too much for one reader.
+- Only tested: which of those three it blames, and the remedy that it offers. One remedy may not be
+  enough: growing or splitting can overload a reader, and bring a loss closer until more are added.
 
-**Otherwise, readers are advised when one is sent too much, or when more would lose fewer
-messages.** The exceptions are when a dead reader still holds a partition, a partition is too much
-for any one reader, or keeping messages longer would lose none. The advice, like the countdown,
-counts only what's lost in the next 15 minutes.
+**Otherwise, readers are advised when one is sent too much, or when more would lose fewer messages**
+in the next 15 minutes. In the first case the advice asks for the fewest that end the overload, and
+saving messages may take more after that. In the second, it asks for the fewest that lose the least.
+There are two exceptions:
 
-- Proved: if a loss is coming, the advice never just says that the readers will catch up when its
-  trial runs show that more of them would lose less. When it asks for readers on those grounds, it
-  asks for the fewest that lose the least.
-- Only tested: that the trial runs match what then happens, that readers are advised when one is
-  sent too much, and the other remedies. The tests cover steady load, and the time after a surge.
+1. If no reader is sent too much, and keeping messages longer would lose none, that's advised
+   instead.
+2. If a partition with its own reader has more than half of the backlog, readers are only advised
+   when more would lose fewer messages.
+
+How that's checked:
+
+- Proved: the second exception. And if a loss is coming that more readers would make smaller, the
+  advice never just says "The readers will catch up". Nor does it say "Another can't help it" with
+  no button, unless the backlog comes from that partition. It considers, and asks for, no more than
+  one reader for each partition.
+- Only tested: that it asks for the right number of readers, that they're advised when one is sent
+  too much, and when keeping messages longer is advised. The tests cover steady load, and the time
+  after a surge.
 
 **The countdown is exact, and "Safe" means that nothing will be lost,** if nothing is changed.
 
 - Proved: the first loss is found if it's within 15 minutes, and every countdown ends at the very
   second of its loss. A stream that's called safe never loses a message, however long it runs.
-- Only tested: that a partition with no countdown loses nothing in 15 minutes while another has one,
-  that a stream whose backlog clears without a loss is called safe, the forecast of the backlog, and
-  that 0:00 shows only while messages are being lost.
+- Only tested: that every other partition with a loss due in 15 minutes has a countdown too, that a
+  stream whose backlog clears without a loss is called safe, the forecast of the backlog, and that
+  0:00 shows only while messages are being lost.
 
 **A rebalance moves as few partitions as it can.**
 
@@ -171,12 +177,12 @@ own.**
 only when that's true.** There can be nearly 4,000 plans, so each gets a quick trial run that only
 counts messages. At the limits, an answer takes about 0.4 seconds in Chromium, as measured by hand.
 
-- Proved, going by the trial runs: the plan that's offered is allowed and works, and no allowed plan
-  that works loses less or wins the tie. If none is offered then none works, and the deadline that's
-  named is the shortest that could be met, or none could be.
-- Only tested: that a trial run matches the stream, skipped messages included, and which keys are
-  overloaded. A slow model runs every plan on the stream itself, in random incidents, and has to give
-  the same answer.
+- Proved: the plan that's offered is allowed, and is the best of those that work in their trial
+  runs. If none is offered, then none worked in its trial, and any longer deadline that's named is
+  the shortest that one met. If none is named, none was met.
+- Only tested: whether a plan really works and how much it loses, since the trial decides both, and
+  which keys are overloaded. A slow model runs every plan on the stream itself, in random incidents,
+  and has to give the same answer.
 
 ## What I decided where the brief is silent
 
