@@ -1,5 +1,61 @@
 # Reviews
 
+## 2027-01-08, at ee0a8da (a second look, where the review below didn't)
+
+**Three bugs,** each seen on the built page in Chromium. Each case starts paused, at the lesson's
+opening.
+
+### Bugs, worst first
+
+1. **The chart of readers, and the advice's "fewest", don't hold for the "Add reader" button.**
+   - Input: in Too few readers, press "Add partition" twice, and stop reader 3. Read the advice and
+     the chart "What would more readers do?". Press "Add reader" four times, and let 2:00 pass.
+   - Right: the column for 6 readers gives the backlog that 6 readers then have, which is 0. No
+     other control makes it 6 here, and the chart names no condition. The advice asks for no more
+     than 3, since README.md says "the fewest that end the overload", and after the third press no
+     reader is above 96% and the countdown says "Safe".
+   - Did: the chart gave 10,980 waiting for each of 4, 5 and 6 readers, and 0 only from 8. So it
+     tells a customer that readers won't help where they do. The advice said "Add 5 readers".
+   - It can also promise too much. In Free play, set "Usual traffic" to 130%, and stop readers 3 and
+     2. The chart gives 0 waiting for 5 readers. Press "Add reader" four times, and one is at 102%,
+     with a backlog of 540 after 2:00 that never clears. The advice's "Add 4 readers" does give 0.
+   - In 567 of 4,000 random sessions, a column was out by more than 1,000 messages. In 11, a column
+     said "0 lost" and messages were lost. Of 717 in which the advice asked for readers to end an
+     overload, fewer presses ended it in 70.
+2. **The planner says that no allowed change would lose fewer messages, when one would save 7,200.**
+   - Input: in Hot key, add a reader, let 4:00 pass, and stop flooding acme. Open the planner, leave
+     it at 5:00, and switch off "Read faster".
+   - Right: changing nothing is the right plan, but all that's true is that no allowed change *that
+     meets the deadline* loses fewer. "Keep messages for 5:00" is switched on, and is the advice's
+     button behind the dialog. It loses no more at all, and clears the backlog in 5:20.
+   - Did: "Nothing needs to change. The deadline is met as things are, and no allowed change would
+     lose fewer messages", above "More messages lost 7,200".
+3. **A column's tooltip keeps its first figures while the clock runs.**
+   - Input: in Hot key, play at 10×, and rest the pointer on the chart's "now" column for 10 seconds.
+   - Right: "19,200 waiting, 5,352 lost" at 4:39, which is the 24.6k above the column. Only the
+     tooltip gives the two figures apart.
+   - Did: it still said "16,104 waiting, 0 lost", from 3:03. It's the same at 1×.
+
+### For the owner to decide
+
+1. **Should the Keys table hold still under the pointer?** It's sorted by backlog each second, so a
+   click can split the wrong key. In Too few readers, take the lesson's step. The order changed 22
+   times in the next minute, and a resting pointer was over four keys' switches. The keyboard's focus
+   stays with its key.
+2. **Does the page have to work in high-contrast mode?** With forced colors, the marks for the saved
+   position and the reader's position vanish, as do the readers chart's columns and the legends'
+   colors. The Crash lesson points to those marks. The figures can all still be read.
+
+### What else I tried, and found right
+
+- In 4,000 random sessions, the advice's sentences about load and clearing, "15:00+", and the chart's
+  "now" column against the forecast. Readers advised for an overload never made the loss greater.
+- Sliders and switches while starting over or changing lesson, a drag and an open menu at 10×,
+  double clicks, Enter through a whole lesson, and shortcuts with Ctrl, Alt or Meta, or in the help.
+- The clock's speed at 1×, 4× and 10×, and closing the planner while it plays.
+- An hour of the stream at 10×. It kept pace, and memory stayed under about 7 MB.
+- Dark mode, a phone, and the planner on a phone held sideways.
+
 ## 2027-01-08, at 51b7b3d (after "Skip to the newest message")
 
 **No bug found.** There are four questions for the owner below.
