@@ -1,0 +1,94 @@
+// Wherever the page offers or forecasts several new readers, it gives what as many presses give.
+import test_tabs { BrowserTab, css, role }
+import ./advice
+import ./command { Command }
+import ./forecast { Forecast, Outcome, outcomes_by_group_size }
+import ./helpers { open_paused }
+import ./lesson { Lesson }
+import ./stream { Stream }
+
+// Presses "Add reader" this many times in the same second.
+fn pressed(take stream: Stream, times: Size) -> Stream {
+  for _ in 0..times { Command.add_readers(1).apply(edit stream) }
+  stream
+}
+
+fn opened(lesson: Lesson, commands: [Command]) -> Stream {
+  var stream = lesson.opening().stream
+  for command in commands { command.apply(edit stream) }
+  stream
+}
+
+fn remedy(stream: Stream) -> Command? {
+  advice.advise(stream, Forecast(stream).first_loss() is not none).remedy
+}
+
+fn backlog_in_two_minutes(take stream: Stream) -> Int {
+  stream.run(120)
+  stream.backlog()
+}
+
+fn loads(stream: Stream) -> List<Int> {
+  stream.readers.map(reader => advice.load_on(stream, reader.id))
+}
+
+test "the chart and the advice don't ask for more readers than it takes" {
+  stream = opened(:few_readers, [:grow_to(7), :grow_to(8), :stop(3)])
+  expect outcomes_by_group_size(stream)[2..6] == [
+    Outcome { readers: 3, backlog: 22_020, lost: 0 },
+    Outcome { readers: 4, backlog: 10_980, lost: 0 },
+    Outcome { readers: 5, backlog: 1260, lost: 0 },
+    Outcome { readers: 6, backlog: 0, lost: 0 },
+  ]
+
+  expect remedy(stream) == :add_readers(3)
+  for after in [Command.add_readers(3).tried_on(copy stream), pressed(copy stream, 3)] {
+    expect loads(after) == [82, 96, 53, 85, 75] and backlog_in_two_minutes(copy after) == 1260
+  }
+
+  expect backlog_in_two_minutes(pressed(stream, 4)) == 0
+}
+
+test "nor do they promise too much of fewer" {
+  stream = opened(:free_play, [:set_traffic(130), :stop(3), :stop(2)])
+  expect outcomes_by_group_size(stream)[2..6].map(outcome => outcome.backlog) == [540, 540, 540, 0]
+  expect remedy(stream) == :add_readers(5)
+  expect backlog_in_two_minutes(Command.add_readers(5).tried_on(copy stream)) == 0
+  after_four = pressed(stream, 4)
+  expect loads(after_four).max() == 102 and backlog_in_two_minutes(after_four) == 540
+}
+
+fn open_two_readers_on_eight_partitions() -> BrowserTab {
+  tab = open_paused()
+  for button in ["Too few readers", "Add partition", "Add partition", "Stop reader 3"] {
+    tab.click(button)
+  }
+
+  tab
+}
+
+test "the advice's button ends the overload, and the line counts all that moved" with test_tabs {
+  tab = open_two_readers_on_eight_partitions()
+  expect tab.texts(css(".amount"))[2..6] == ["22.0k", "11.0k", "1.3k", "0"]
+  tab.click("Add 3 readers")
+  expect tab.texts(css(".load")) == ["82% load", "96% load", "53% load", "85% load", "75% load"]
+  expect tab.texts(role(:timer)) == ["Safe"]
+  expect tab.has_text(css(".latest"), " moved 5 partitions, and paused 5 partitions.")
+}
+
+test "a plan adds the fewest readers that it would take to press for" with test_tabs {
+  tab = open_two_readers_on_eight_partitions()
+  tab.click("Plan a recovery")
+  for name in [
+    "Split overloaded keys",
+    "Read faster",
+    "Keep messages for 5:00",
+    "Grow to more partitions",
+  ] {
+    tab.click(role(:switch, name))
+  }
+
+  expect tab.texts(css(".offer :is(li, dd)")) == ["Add 4 readers", "1:20", "0"]
+  tab.click("10:00")
+  expect tab.texts(css(".offer :is(li, dd)")) == ["Add 3 readers", "7:15", "0"]
+}
