@@ -1,6 +1,6 @@
 import random
 import ./explanation
-import ./helpers { Wait, after_random_surge, played, settled }
+import ./helpers { Wait, after_random_surge, played, pressed, settled }
 import ./lesson { Lesson }
 import ./traffic { Traffic }
 
@@ -82,8 +82,7 @@ fn after_surge(seconds: Size) -> Stream {
 
 // Runs for the whole 15 minutes, with none of the advice's shortcuts.
 fn lost_with(stream: Stream, new_readers: Size) -> Int {
-  var later = copy stream
-  later.add_readers(new_readers)
+  var later = pressed(copy stream, new_readers)
   later.run(900)
   later.lost() - stream.lost()
 }

@@ -13,6 +13,12 @@ pub fn settled(readers: Size) -> Stream {
   stream
 }
 
+// Presses "Add reader" this many times in the same second.
+pub fn pressed(take stream: Stream, times: Size) -> Stream {
+  for _ in 0..times { Command.add_readers(1).apply(edit stream) }
+  stream
+}
+
 pub type Wait = Int where 0 <= it <= 20
 
 // Plays a generated session, in which each command is followed by a wait. Messages are kept only

@@ -3,15 +3,9 @@ import test_tabs { BrowserTab, css, role }
 import ./advice
 import ./command { Command }
 import ./forecast { Forecast, Outcome, outcomes_by_group_size }
-import ./helpers { open_paused }
+import ./helpers { in_random_incident, open_paused, pressed }
 import ./lesson { Lesson }
-import ./stream { Stream }
-
-// Presses "Add reader" this many times in the same second.
-fn pressed(take stream: Stream, times: Size) -> Stream {
-  for _ in 0..times { Command.add_readers(1).apply(edit stream) }
-  stream
-}
+import ./stream { PartitionCount, Stream }
 
 fn opened(lesson: Lesson, commands: [Command]) -> Stream {
   var stream = lesson.opening().stream
@@ -56,6 +50,46 @@ test "nor do they promise too much of fewer" {
   expect backlog_in_two_minutes(Command.add_readers(5).tried_on(copy stream)) == 0
   after_four = pressed(stream, 4)
   expect loads(after_four).max() == 102 and backlog_in_two_minutes(after_four) == 540
+}
+
+type FewReaders = Int where 0 <= it <= 4
+type SpareRate = Int where 1 <= it <= 60
+
+// The advice's button, a lesson's and a plan all add their readers by this command.
+test "adding several readers leaves the very stream that as many presses do" (seed: u32) {
+  set_time_limit(120s)
+  stream = in_random_incident(seed)
+  for count in 0..=11 {
+    expect Command.add_readers(count).tried_on(copy stream) == pressed(copy stream, count)
+  }
+}
+
+test "each column for more readers comes true by pressing up to it" (seed: u32) {
+  set_time_limit(120s)
+  stream = in_random_incident(seed)
+  living = stream.living_readers().size
+  for outcome in outcomes_by_group_size(stream) {
+    if outcome.readers < living { continue }
+    var later = pressed(copy stream, outcome.readers - living)
+    later.run(120)
+    expect (outcome.backlog, outcome.lost) == (later.backlog(), later.lost() - stream.lost())
+  }
+}
+
+test "for an overload, the advice asks for the fewest presses that end it" (
+  partitions: PartitionCount,
+  readers: FewReaders,
+  spare: SpareRate,
+) {
+  set_time_limit(120s)
+  var stream = pressed(Stream(partitions), readers)
+  busiest = stream.indexes().map(index => stream.inflow(index)).max() else 0
+  stream.settings.read_rate = busiest + spare
+  needed = List
+    .filled_by(11, times => loads(pressed(copy stream, times)))
+    .find_where(after => after.max() is some(most) and most < stream.settings.read_rate)
+  expect remedy(stream)
+    == if needed == 0 { none } else { needed.map(times => Command.add_readers(times)) }
 }
 
 fn open_two_readers_on_eight_partitions() -> BrowserTab {

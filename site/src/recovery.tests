@@ -1,7 +1,7 @@
 import ./advice
 import ./command { Command }
 import ./forecast { Figures, figures_at }
-import ./helpers { in_random_incident }
+import ./helpers { in_random_incident, pressed }
 import ./lesson { Lesson }
 import ./traffic { Key }
 
@@ -206,8 +206,7 @@ fn Mix.made_on(self, before: Stream) -> Stream {
   stream.settings.read_rate = @rate
   if @keeps { stream.settings.retention = 300 }
   stream.grow_to(@partitions)
-  stream.add_readers(@readers)
-  stream
+  pressed(stream, @readers)
 }
 
 fn has_recovered(stream: Stream) -> Bool {
