@@ -23,6 +23,16 @@ Pick one of the five lessons along the top and follow its blue button, or take o
 - Pause, step or speed up the clock, and change the rates under Settings.
 - Press `?` for a glossary and the shortcuts.
 
+## Adding several readers
+
+Several new readers are always that many presses of **Add reader** in the same second, each with its
+own rebalance. That goes for the chart, the advice, plans and the lessons' buttons, and "fewest"
+means fewest presses. Only the readers that a lesson opens with are dealt their partitions together.
+
+After a button adds several, the log has each join, and then a total, which is also the line above
+the lanes. That names or counts every partition that the button moved, once each. For a plan, it
+includes those that were given out as the stream grew.
+
 ## Skipping to the newest message
 
 A skip answers "Can't we just jump past the backlog?" It moves a partition's saved position, and its
@@ -48,7 +58,7 @@ plan is any mix of the rest, or none, made in the same second and in this order:
 2. Read faster, at any higher rate that the slider offers.
 3. Keep messages for 5:00.
 4. Grow to more partitions, up to 8, in one rebalance.
-5. Add readers in one rebalance, up to one living reader for each partition. None are added if the
+5. Add readers, one after another, up to one living reader for each partition. None are added if the
    backlog comes from one partition that has a living reader of its own, judged before any change.
 
 A plan works if, at the deadline, the backlog is 0 and every partition has a reader that isn't sent
@@ -153,6 +163,13 @@ How that's checked:
 - Only tested: that every other partition with a loss due in 15 minutes has a countdown too, that a
   stream whose backlog clears without a loss is called safe, the forecast of the backlog, and that
   0:00 shows only while messages are being lost.
+
+**What the chart and the advice say of more readers comes true if "Add reader" is pressed that many
+times in that second,** and nothing else is changed. A rebalance has room for only one newcomer, so
+there's no other way for readers to join.
+
+- Only tested: in random incidents, that adding several leaves the same stream as the presses do,
+  and that the chart's columns, the advice's number and a plan's figures are what presses give.
 
 **A rebalance moves as few partitions as it can.**
 

@@ -1,5 +1,5 @@
 import random
-import ./helpers { Wait, played, settled }
+import ./helpers { Wait, played, pressed, settled }
 import ./stream { PartitionCount }
 
 test "flooding a key twice is the same as flooding it once" {
@@ -66,15 +66,13 @@ fn Model.rebalance(edit self, real: Stream, leaving: ReaderId? = none) {
   }
 }
 
-fn Model.follow(edit self, command: Command, real: Stream) {
+fn Model.follow(edit self, command: Command, before: Stream, real: Stream) {
   match command {
-    :add_readers(count) if count > 0 and @living().size < 10 => {
-      for _ in 0..min(count, 10 - @living().size) {
-        @joins += 1
-        @members.push(Member { id: @joins })
-      }
-
-      @rebalance(real)
+    // Each reader joins in its own rebalance.
+    :add_readers(count) => for joined in 1..=min(count, 10 - @living().size) {
+      @joins += 1
+      @members.push(Member { id: @joins })
+      @rebalance(pressed(copy before, joined))
     }
     :stop(id) if @living().has(id) => @rebalance(real, leaving: id)
     :kill(id) if @living().has(id) => {
@@ -168,8 +166,9 @@ fn expect_to_match_the_model(partition_count: PartitionCount, session: [(Command
   var real = Stream(partition_count), model = Model { lanes: List.filled(partition_count, Lane {}) }
   opening: List<(Command, Wait)> = [(:set_retention(30), 20), (:add_readers(3), 5)]
   for (command, seconds) in opening + session {
+    before = copy real
     command.apply(edit real)
-    model.follow(command, real)
+    model.follow(command, before, real)
     model.expect_same_positions(real)
     var run_at_once = copy real
     run_at_once.run(seconds)

@@ -92,6 +92,32 @@ test "for an overload, the advice asks for the fewest presses that end it" (
     == if needed == 0 { none } else { needed.map(times => Command.add_readers(times)) }
 }
 
+type SeveralReaders = Int where 2 <= it <= 4
+
+test "after several join, the log ends with each partition that moved, even as the stream grew" (
+  seed: u32,
+  partitions: PartitionCount,
+  count: SeveralReaders,
+) {
+  set_time_limit(120s)
+  before = in_random_incident(seed)
+  if before.living_readers().size + 2 > 10 { return }
+  var stream = pressed(Command.grow_to(partitions).tried_on(copy before), count)
+  var moved = Set<Size>(), most_paused = 0
+  for entry in stream.log[before.log.size..] {
+    :rebalanced(rebalance) = entry.what else continue
+    for move in rebalance.moves { moved.add(move.partition) }
+    most_paused = max(most_paused, rebalance.paused)
+  }
+
+  stream.sum_up_joins(before)
+  expect stream.log.last()?.what is some(:summed_up(_, total))
+    and total.moves.map(move => move.partition)
+      == stream.indexes().filter(index => moved.has(index))
+    and total.moves.all(move => stream.partitions[move.partition].reader == move.to)
+    and total.paused == max(moved.size, most_paused)
+}
+
 fn open_two_readers_on_eight_partitions() -> BrowserTab {
   tab = open_paused()
   for button in ["Too few readers", "Add partition", "Add partition", "Stop reader 3"] {
@@ -125,4 +151,20 @@ test "a plan adds the fewest readers that it would take to press for" with test_
   expect tab.texts(css(".offer :is(li, dd)")) == ["Add 4 readers", "1:20", "0"]
   tab.click("10:00")
   expect tab.texts(css(".offer :is(li, dd)")) == ["Add 3 readers", "7:15", "0"]
+}
+
+test "a lesson's button is as many presses, but a press has its own line" with test_tabs {
+  for lesson in ["Hot key", "Too few readers"] {
+    tab = open_paused()
+    tab.click(lesson)
+    tab.click(css(".guide .primary"))
+    readers = tab.texts(css(".who"))
+    expect tab.has_text(
+      css(".latest"),
+      " moved P3 to reader 4, P4 to reader 5, P5 to reader 6, and",
+    )
+    tab.click("Start over")
+    for _ in 3..readers.size { tab.click("Add reader") }
+    expect tab.texts(css(".who")) == readers and tab.has_text(css(".latest"), "3:00 A rebalance ")
+  }
 }

@@ -1,9 +1,9 @@
 // Short walk-throughs for a presenter. Each opens on a stream that's been running for a while.
 import ./command { Command }
 import ./recording { Recording }
-import ./stream { PartitionCount, Stream }
+import ./stream { PartitionCount, ReaderCount, Stream }
 
-pub table Lesson | title: Str           | partitions: PartitionCount | readers: Size {
+pub table Lesson | title: Str           | partitions: PartitionCount | readers: ReaderCount {
   hot_key        | "Hot key"            | 6                          | 3
   few_readers    | "Too few readers"    | 6                          | 3
   few_partitions | "Too few partitions" | 3                          | 3
@@ -17,8 +17,7 @@ pub data Step { words: Text, next: Command? = none }
 
 // Returns the stream at 3:00, a minute after the lesson's trouble began.
 pub fn Lesson.opening(self) -> Recording {
-  var opened = Recording { stream: Stream(@partitions) }
-  opened.stream.add_readers(@readers)
+  var opened = Recording { stream: Stream(@partitions, @readers) }
   opened.stream.run(30)
   opened.stream.clear_record()
   for _ in 0..90 { opened.tick() }

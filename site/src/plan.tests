@@ -73,7 +73,7 @@ test "a plan's changes are made in order, on the keys that were overloaded befor
 
   after = everything.tried_on(stream)
   expect (after.partitions.size, after.readers.size, after.second) == (8, 5, 180)
-  expect after.log.count(entry => entry.what is :rebalanced(_)) == 2
+  expect after.log.count(entry => entry.what is :rebalanced(_)) == 1 + 2
 }
 
 test "a key that's split, now or by the plan, isn't said to move" {

@@ -55,8 +55,16 @@ test "a hot key's plan follows the deadline, and comes true when it's applied" {
   expect not tab.is_visible(role(:dialog)) and clock(tab) == "3:00" and tab.is_visible(left_script)
   tab.click("Log")
   expect tab.texts(css(".log li")) == [
-    "3:00 A rebalance moved P3 to reader 4, P4 to reader 5, P5 to reader 6, and paused 3 partitions.",
-    "3:00 3 readers joined.",
+    "3:00 In all, 3 rebalances moved P3 to reader 4, P4 to reader 5, P5 to reader 6, and paused 3"
+      + " partitions.",
+    "3:00 A rebalance moved P5 to reader 6, and paused 1 partition.",
+    "3:00 1 reader joined.",
+    "3:00 A rebalance moved P4 to reader 5, and paused 1 partition."
+      + " Dealing them all afresh would have moved 2.",
+    "3:00 1 reader joined.",
+    "3:00 A rebalance moved P3 to reader 4, and paused 1 partition."
+      + " Dealing them all afresh would have moved 3.",
+    "3:00 1 reader joined.",
   ]
 
   step(tab, 87)

@@ -1,7 +1,7 @@
 // A stream and its group of readers, simulated a second at a time. Nothing here is random, so
 // running a copy ahead says exactly what will happen.
 import ./assignment
-import ./happening { Entry, Happening }
+import ./happening { Entry, Happening, Move, Rebalance }
 import ./partition { Partition, ReaderId, have_same_messages }
 import ./reading { has_caught_up, waiting_for }
 import ./rebalancing { is_handed_over, new_readers_start_from_saved }
@@ -18,6 +18,7 @@ pub const max_readers = 10
 pub const timeout_seconds = 6
 
 pub type PartitionCount = Int where 1 <= it <= max_partitions
+pub type ReaderCount = Int where 0 <= it <= max_readers
 
 // A reader that has been killed keeps its partitions until it times out.
 pub data Reader { key id: ReaderId, times_out_at: Size? = none }
@@ -73,12 +74,18 @@ pub type Stream {
   claim every method except [rewind] { no_save_is_undone(old @partitions, @partitions) }
   claim every method { the_dead_stay_dead(old @readers, @readers) }
 
+// The first readers are dealt their partitions together. Any others have to join one at a time.
 pub fn Stream.new(
   partition_count: PartitionCount,
+  reader_count: ReaderCount = 0,
   traffic: Traffic = Traffic {},
   settings: Settings = Settings {},
 ) -> Stream {
-  Stream { traffic, settings, partitions: List.filled(partition_count, Partition()) }
+  members: List<ReaderId> = List.filled_by(reader_count, index => index + 1)
+  var partitions = List.filled(partition_count, Partition())
+  _ = rebalancing.rebalance(edit partitions, members, [], settings.pauses_all)
+  readers = members.map(id => Reader { id })
+  Stream { traffic, settings, partitions, readers, next_id: reader_count + 1 }
 }
 
 // Returns how many messages reach a partition each second.
@@ -314,18 +321,54 @@ spec fn Stream.resumes_from_last_saves(self, before: Stream) -> Bool {
   }
 }
 
-// Adds readers, as many as there's room for, in one rebalance.
+// The same goes for several handovers in one second, except that a reader that passes a partition
+// on saves the place that it was given.
+spec fn Stream.passes_on_last_saves(self, before: Stream) -> Bool {
+  @partitions.size == before.partitions.size and every index, now in @partitions {
+    was = before.partitions[index]
+    last_saved = if has_living_reader(was, before.readers) { was.position } else { was.saved }
+    identical(now, was)
+      or (now.position == max(last_saved, was.oldest)
+        and (now.saved == last_saved or now.saved == now.position))
+  }
+}
+
+// Adds readers, as many as there's room for, just as that many presses of "Add reader" would.
 pub fn Stream.add_readers(edit self, count: Size) {
   claim new_readers_start_from_saved(old @partitions, @partitions)
-  claim @resumes_from_last_saves(old self)
+  claim @passes_on_last_saves(old self)
+  claim if count <= 1 { @resumes_from_last_saves(old self) }
   claim if count > 0 and old @living_readers().size < max_readers {
     @readers.size == min(old @living_readers().size + count, max_readers)
   }
 
-  joining = min(count, max_readers - @living_readers().size)
-  if joining == 0 { return }
-  @note(:joined(joining))
-  @regroup(joining: joining)
+  for joined in 0..min(count, max_readers - @living_readers().size) {
+    invariant if joined == 0 {
+      identical(self, old self)
+    } else {
+      @readers.size == old @living_readers().size + joined and every reader in @readers {
+        reader.is_alive() and (reader.id >= old @next_id or (old @readers).has(reader))
+      }
+    }
+
+    invariant @next_id >= old @next_id and @passes_on_last_saves(old self)
+    invariant if joined <= 1 { @resumes_from_last_saves(old self) }
+
+    @add_reader()
+  }
+}
+
+fn Stream.add_reader(edit self) {
+  require @living_readers().size < max_readers
+  claim new_readers_start_from_saved(old @partitions, @partitions)
+  claim @resumes_from_last_saves(old self)
+  claim @readers.size == old @living_readers().size + 1 and @next_id == old @next_id + 1
+  claim every reader in @readers {
+    reader.is_alive() and (reader.id == old @next_id or (old @readers).has(reader))
+  }
+
+  @note(:joined)
+  @regroup(has_newcomer: true)
 }
 
 // Shuts a reader down cleanly. It saves its positions and says that it's leaving.
@@ -419,6 +462,21 @@ pub fn Stream.grow_to(edit self, partition_count: Size) {
   @regroup(new_partitions: partition_count - @partitions.size)
 }
 
+// If several readers have joined since `before`, ends the log with all that has moved since then.
+pub fn Stream.sum_up_joins(edit self, before: Stream) {
+  if @next_id - before.next_id < 2 { return }
+  owners = @indexes().map(index => before.partitions.get(index)?.reader)
+  var moves = List<Move>()
+  for index, lane in @partitions {
+    if lane.reader is some(to) and owners[index] != to { moves.push(Move { partition: index, to }) }
+  }
+
+  paused = if @settings.pauses_all { @partitions.size } else { moves.size }
+  moves_if_dealt = assignment.moves_if_dealt(owners, @readers.map(reader => reader.id))
+  rebalances = @log[before.log.size..].count(entry => entry.what is :rebalanced(_))
+  @note(:summed_up(rebalances, Rebalance { moves, paused, moves_if_dealt }))
+}
+
 // Forgets the log and the pauses so far, such as those from starting up.
 pub fn Stream.clear_record(edit self) {
   @log.clear()
@@ -431,11 +489,11 @@ fn Stream.note(edit self, take what: Happening) { @log.push(Entry { second: @sec
 // that are dead are found out here, even if they haven't timed out yet.
 fn Stream.regroup(
   edit self,
-  joining: Size = 0,
+  has_newcomer: Bool = false,
   leaving: ReaderId? = none,
   new_partitions: Size = 0,
 ) {
-  require @living_readers().size + joining <= max_readers
+  require not has_newcomer or @living_readers().size < max_readers
   require @partitions.size + new_partitions <= max_partitions
   claim new_readers_start_from_saved(old @partitions, @partitions)
   claim @resumes_from_last_saves(old self)
@@ -445,9 +503,14 @@ fn Stream.regroup(
     @partitions.map(lane => lane.reader),
     @readers.map(reader => reader.id),
   )
-  claim if leaving is none { @readers.size == old @living_readers().size + joining }
+  claim if leaving is none {
+    @readers.size == old @living_readers().size + (if has_newcomer { 1 } else { 0 })
+  }
+
+  claim @next_id == old @next_id + (if has_newcomer { 1 } else { 0 })
   claim every reader in @readers {
-    reader.is_alive() and (joining > 0 or (old @readers).has(reader))
+    reader.is_alive()
+      and ((has_newcomer and reader.id == old @next_id) or (old @readers).has(reader))
   }
 
   claim every reader in old @readers {
@@ -458,12 +521,12 @@ fn Stream.regroup(
   able_to_save = @living_readers().map(reader => reader.id)
   @readers.retain(reader => reader.is_alive())
   @readers.retain(reader => leaving != reader.id)
-  for _ in 0..joining {
-    invariant every reader in @readers { reader.id < @next_id }
-    invariant every later in 0..@readers.size {
-      every earlier in 0..later { @readers[earlier].id < @readers[later].id }
-    }
+  prove every later in 0..@readers.size {
+    every earlier in 0..later { @readers[earlier].id < @readers[later].id }
+  }
 
+  prove every reader in @readers { reader.id < @next_id }
+  if has_newcomer {
     @readers.push(Reader { id: @next_id })
     @next_id += 1
   }

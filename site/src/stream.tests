@@ -39,7 +39,11 @@ test "a rebalance can pause every partition" {
   expect backlogs(stream) == [120, 96, 132, 84, 120, 108]
 }
 
-test "the group stops growing at its limit" { expect settled(99).readers.size == 10 }
+test "the group stops growing at its limit" {
+  var stream = settled(0)
+  stream.add_readers(99)
+  expect stream.readers.size == 10
+}
 
 fn owners(stream: Stream) -> List<Int> { stream.partitions.map(lane => lane.reader else 0) }
 

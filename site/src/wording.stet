@@ -27,22 +27,23 @@ pub fn messages(count: Int) -> Text {
 
 pub fn describe(what: Happening) -> Text {
   match what {
-    :joined(count) => "{count.with_noun("reader", "readers")} joined."
+    :joined => "1 reader joined."
     :stopped(reader) => "Reader {reader} saved its positions and left."
     :killed(reader, true, _) => "Reader {reader} was killed, with nothing unsaved."
     :killed(reader, false, 0) =>
       "Reader {reader} was killed. What it hadn't saved has expired, so none is read again."
     :killed(reader, false, put_back) => "Reader {reader} was killed. {messages(put_back)} that it read after its last save went back into the backlog."
     :dropped(reader) => "Reader {reader} didn't answer, and was dropped from the group."
-    :rebalanced(rebalance) => describe_rebalance(rebalance)
+    :rebalanced(rebalance) => describe_moves("A rebalance", rebalance)
+    :summed_up(count, total) => describe_moves("In all, {count} rebalances", total)
     :rewound(count) => "A rewind put {messages(count)} back into the backlog."
     :skipped(count) => "A skip took {messages(count)} out of the backlog."
     :grew(count) => "The stream grew to {count} partitions, so some keys have moved."
   }
 }
 
-fn describe_rebalance(rebalance: Rebalance) -> Text {
-  if rebalance.paused == 0 { return "A rebalance gave nobody a new partition." }
+fn describe_moves(subject: Str, rebalance: Rebalance) -> Text {
+  if rebalance.paused == 0 { return "{subject} gave nobody a new partition." }
   moves = rebalance.moves.map(move => "P{move.partition} to reader {move.to}")
   moved = match moves.size {
     0 => "nothing"
@@ -51,7 +52,7 @@ fn describe_rebalance(rebalance: Rebalance) -> Text {
   }
 
   var text =
-    "A rebalance moved {moved}, and paused {rebalance.paused.with_noun("partition", "partitions")}."
+    "{subject} moved {moved}, and paused {rebalance.paused.with_noun("partition", "partitions")}."
   if rebalance.moves_if_dealt > moves.size {
     text.add(" Dealing them all afresh would have moved {rebalance.moves_if_dealt}.")
   }
