@@ -304,3 +304,33 @@ test "however two partitions share a backlog, the advice is what the rule and wh
   expected = advice_by_the_rule(stream) else return
   expect advice_for(stream) == expected
 }
+
+test "skipped messages don't take away the advice that saves the rest, in place of readers" {
+  var stream = Command.set_traffic(300).tried_on(four_readers())
+  stream.run(180)
+  Command.set_traffic(100).apply(edit stream)
+  stream.skip(only: 0)
+  expect advice_for(stream).remedy == :set_retention(300)
+  expect words_for(stream).detail.ends_with(" Skipping left 3,600 messages to expire unread.")
+  expect stream.lost() + lost_with(Command.set_retention(300).tried_on(stream), 0) == 3600
+}
+
+test "nor do a few of them take it from a partition that has its own reader" {
+  var stream = Command.add_readers(1).tried_on(Lesson.hot_key.opening().stream)
+  stream = after_flood(stream, [:acme], 240)
+  stream.rewind(10, only: 1)
+  stream.run(1)
+  stream.skip(only: 1)
+  expect stream.lost() == 540 and stream.lost() + lost_with(stream, 0) == 7712
+  expect advice_for(stream)
+    == Advice { finding: :one_partition_behind(0), remedy: :set_retention(300) }
+  expect stream.lost() + lost_with(Command.set_retention(300).tried_on(stream), 0) == 572
+}
+
+test "keeping messages longer isn't advised when only skipped ones are at stake" {
+  var stream = Command.flood(:acme, false).tried_on(Lesson.hot_key.opening().stream)
+  stream.skip()
+  stream.run(3)
+  expect stream.backlog() == 120 and lost_with(stream, 0) == 5280
+  expect advice_for(stream).remedy is none
+}
