@@ -57,6 +57,24 @@ spec fn is_fair_to_readers(finding: Finding, stream: Stream) -> Bool {
   }
 }
 
+// Every partition has a living reader that isn't sent too much.
+spec fn has_time_to_spare(stream: Stream) -> Bool {
+  not stream.readers.is_empty()
+    and every index in 0..stream.partitions.size { not outruns_a_reader(stream, index) }
+    and every reader in stream.readers {
+      load_on(stream, reader.id) < stream.settings.read_rate
+        and (reader.is_alive() or stream.held_by(reader.id).is_empty())
+    }
+}
+
+// Keeping messages for 5:00 loses fewer, and only the skipped ones, which no retention saves.
+spec fn is_worth_keeping_longer(stream: Stream) -> Bool {
+  lost = forecast.loss_ahead(Command.set_retention(300).tried_on(copy stream))
+  stream.settings.retention < 300
+    and lost < forecast.loss_ahead(copy stream)
+    and lost <= stream.skipped()
+}
+
 pub fn advise(stream: Stream, is_loss_coming: Bool) -> Advice {
   claim every index in 0..stream.partitions.size {
     if is_source_with_own_reader(stream, index) { not asks_for_readers(result) }
@@ -82,6 +100,18 @@ pub fn advise(stream: Stream, is_loss_coming: Bool) -> Advice {
   }
 
   claim result.remedy is not some(:skip(_))
+
+  // Messages are kept longer just when that saves all that weren't skipped, however many were.
+  claim if result.remedy is some(:set_retention(seconds)) {
+    seconds == 300 and has_time_to_spare(stream) and is_worth_keeping_longer(stream)
+  }
+
+  claim if is_loss_coming
+      and stream.backlog() > 0
+      and has_time_to_spare(stream)
+      and is_worth_keeping_longer(stream) {
+    result.remedy == :set_retention(300)
+  }
 
   // Nobody is told to pay for a reader that would sit idle.
   claim if result.remedy is some(:add_readers(count)) {

@@ -334,3 +334,23 @@ test "keeping messages longer isn't advised when only skipped ones are at stake"
   expect stream.backlog() == 120 and lost_with(stream, 0) == 5280
   expect advice_for(stream).remedy is none
 }
+
+type Lane = Int where 0 <= it <= 7
+
+test "whatever was skipped, messages are kept longer just when that saves all the others" (
+  seed: u32,
+  chosen: Lane,
+  seconds: Wait,
+) {
+  set_time_limit(120s)
+  var stream = after_two_floods(seed)
+  index = chosen % stream.partitions.size
+  stream.rewind(10, only: index)
+  stream.run(seconds)
+  skipped = stream.partitions[index].unread()
+  stream.skip(only: index)
+  lost_if_kept = lost_with(Command.set_retention(300).tried_on(copy stream), 0)
+  saves_the_others = lost_if_kept == skipped and lost_with(stream, 0) > skipped
+  expect (advice_for(stream).remedy == :set_retention(300))
+    == (saves_the_others and full_reader(stream) is none)
+}
