@@ -141,8 +141,8 @@ in the next 15 minutes. In the first case the advice asks for the fewest that en
 saving messages may take more after that. In the second, it asks for the fewest that lose the least.
 There are two exceptions:
 
-1. If no reader is sent too much, and keeping messages longer would lose none, that's advised
-   instead.
+1. If no reader is sent too much, and keeping messages longer would lose fewer, and none but skipped
+   ones, that's advised instead.
 2. If a partition with its own reader has more than half of the backlog, readers are only advised
    when more would lose fewer messages.
 
@@ -152,9 +152,16 @@ How that's checked:
   advice never just says "The readers will catch up". Nor does it say "Another can't help it" with
   no button, unless the backlog comes from that partition. It considers, and asks for, no more than
   one reader for each partition.
-- Only tested: that it asks for the right number of readers, that they're advised when one is sent
-  too much, and when keeping messages longer is advised. The tests cover steady load, and the time
-  after a surge.
+- Only tested: that it asks for the right number of readers, and that they're advised when one is
+  sent too much. The tests cover steady load, and the time after a surge.
+
+**A skipped message never stops the advice from keeping messages longer, where that would save all
+the others.** It isn't advised when only skipped ones are at stake.
+
+- Proved: it's advised only if every partition has a living reader that isn't sent too much, and in
+  a trial run it loses fewer in 15 minutes, and no more than the count of skipped messages. If so, it
+  always is advised while there's a backlog and a loss is coming.
+- Only tested: that count, and that the ones then lost are the skipped ones.
 
 **The countdown is exact, and "Safe" means that nothing will be lost,** if nothing is changed.
 
@@ -208,17 +215,17 @@ counts messages. At the limits, an answer takes about 0.4 seconds in Chromium, a
 - A reader that would sit idle is never advised. That's so even just after a spare reader is killed,
   when a rebalance pauses every partition, and a join could spare one pause and a few messages.
 - If the readers have time to spare but would catch up too late, the advice is to keep messages for
-  longer, provided that none is then lost in the next 15 minutes. Otherwise it's to add the fewest
-  readers that lose the least in that time.
+  longer, provided that none but skipped ones are then lost in the next 15 minutes. Otherwise it's
+  to add the fewest readers that lose the least in that time.
 - A rate is "too much" if it's at least what a reader can read, since a reader with no time to spare
   never recovers from a pause. So there can be advice while the countdown says "Safe".
 - A key that isn't split is "overloaded" if its partition is too much for a reader, and the key
   either is too much by itself or sends at least twice the average. The advice splits no other key.
 - Skipped messages that nobody had read count as lost when they expire, and not at the skip. So the
   countdown can run while the backlog is 0. Their lane draws them in pink, and the advice counts them.
-- Keeping messages longer only puts off the loss of skipped ones. The advice doesn't offer it while
-  there are any, since some would still be lost. A plan may, if that moves the loss past its
-  deadline, and the planner says that the loss is only put off.
+- Keeping messages longer only puts off the loss of skipped ones. The advice doesn't offer it for
+  their sake. A plan may, since it counts losses only to its deadline, and the planner then says
+  that the loss is only put off.
 - A rewind counts back from the saved position, so whatever wasn't saved is read again as well.
 - Opening a lesson or starting over discards the stream that's on show, without asking.
 - Time moves in whole seconds, and rates are steady. So the countdown is exact, if nothing is

@@ -1,6 +1,6 @@
 // Works out why there's a backlog, and what would help.
 import ./command { Command }
-import ./forecast { Forecast }
+import ./forecast
 import ./partition { ReaderId }
 import ./settings { ReadRate, max_retention }
 import ./stream { Stream, max_partitions }
@@ -342,13 +342,16 @@ fn partitions_needed(stream: Stream) -> Size? {
 }
 
 // A backlog that's shrinking can still lose its oldest messages, unless they're kept for longer.
-// It's enough if no loss is then in sight, since one that's further off gets its own advice later.
-// While any reader is full, that would only put the loss off.
+// It's enough if only skipped ones are then lost, since a loss that's beyond the horizon gets its
+// own advice later. While any reader is full, that would only put the loss off.
 fn more_time(stream: Stream, is_loss_coming: Bool) -> Command? {
   claim result is none | some(:set_retention(_))
 
   if not is_loss_coming or full_reader(stream) is not none { return none }
   if stream.settings.retention == max_retention { return none }
   remedy = Command.set_retention(max_retention)
-  if Forecast(remedy.tried_on(stream)).first_loss() is none { remedy } else { none }
+  lost = forecast.loss_ahead(remedy.tried_on(copy stream))
+
+  // Every skipped message expires within the horizon, so any more than that many is another's loss.
+  if lost <= stream.skipped() and lost < forecast.loss_ahead(copy stream) { remedy } else { none }
 }

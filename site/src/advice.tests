@@ -1,5 +1,6 @@
 import random
 import ./explanation
+import ./forecast { Forecast }
 import ./helpers { Wait, after_random_surge, played, pressed, settled }
 import ./lesson { Lesson }
 import ./traffic { Traffic }
