@@ -151,6 +151,26 @@ test "the planner says that it can only put off the loss of skipped messages" {
   ]
 }
 
+test "changing nothing is only said to beat the changes that meet the deadline" {
+  set_time_limit(240s)
+  tab = open_paused()
+  tab.click("Add reader")
+  step(tab, 240)
+  tab.click("Flood acme")
+  tab.click("Plan a recovery")
+  flip(tab, ["Read faster"])
+  expect offered(tab) == ["3:20", "7,200"]
+  expect tab.texts(css(".offer :is(h3, p)")) == [
+    "Nothing needs to change",
+    "The deadline is met as things are, and no allowed change that meets it would lose fewer"
+      + " messages.",
+  ]
+
+  // This change is allowed, and loses none, but takes 20 seconds too long for 5:00.
+  tab.click("10:00")
+  expect offered(tab) == ["Keep messages for 5:00", "5:20", "0"]
+}
+
 test "a plan that grows names the keys that move" {
   tab = open_lesson("Too few partitions")
   tab.click("Plan a recovery")
