@@ -1,4 +1,4 @@
-// Puts advice into words.
+// Puts advice and plans into words.
 import ./advice { Finding }
 import ./command { Command }
 import ./forecast { Forecast, horizon_seconds }
@@ -102,6 +102,10 @@ fn note_on_clearing(outlook: Forecast) -> Text {
   seconds = outlook.clears_in() else return ""
   " The backlog will be gone in {wording.clock(seconds)}."
 }
+
+// What the planner says when its best plan is to change nothing.
+pub const why_no_change =
+  "The deadline is met as things are, and no allowed change would lose fewer messages."
 
 // Returns the words for a button that runs this command.
 pub fn label(command: Command) -> Text {

@@ -77,7 +77,7 @@ view Offer(best: Plan, deadline: Deadline) {
   <section class="offer">
     if @changes.is_empty() {
       <h3>"Nothing needs to change"</h3>
-      <p>"The deadline is met as things are, and no allowed change would lose fewer messages."</p>
+      <p>{explanation.why_no_change}</p>
     } else {
       <h3>"The plan"</h3>
       <ol>

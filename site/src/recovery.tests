@@ -1,5 +1,6 @@
 import ./advice
 import ./command { Command }
+import ./explanation
 import ./forecast { Figures, figures_at }
 import ./helpers { in_random_incident, pressed }
 import ./lesson { Lesson }
@@ -248,6 +249,27 @@ test "the answer is the one that running every plan on the stream would give" (
       longer =
         Deadline.all.first_where(other => Int(other) > index and bests[Int(other)] is not none)
       expect answered == :none_works(longer)
+    }
+  }
+}
+
+type FloodSeconds = Int where 150 <= it <= 400
+
+test "when nothing needs to change, no change that the planner speaks of would lose fewer" (
+  seconds: FloodSeconds,
+  allowed: Allowed,
+) {
+  set_time_limit(120s)
+  stream = Command.flood(:acme, false).tried_on(opened(:hot_key, [:add_readers(1)], seconds))
+  speaks_of_all = not explanation.why_no_change.contains("change that meets it")
+  for deadline in Deadline.all {
+    if answer(stream, allowed, deadline) != :best(Plan(stream)) { continue }
+    lost = figures_at(stream, deadline.seconds).lost
+    if lost == 0 { continue }
+    for mix in every_mix(stream, allowed) {
+      var later = mix.made_on(stream)
+      later.run(deadline.seconds)
+      if speaks_of_all or has_recovered(later) { expect later.lost() - stream.lost() >= lost }
     }
   }
 }
