@@ -62,9 +62,9 @@ plan is any mix of the rest, or none, made in the same second and in this order:
    backlog comes from one partition that has a living reader of its own, judged before any change.
 
 A plan works if, at the deadline, the backlog is 0 and every partition has a reader that isn't sent
-too much. The planner offers the one that loses the fewest messages by then. Ties go to the lowest
-read rate, then no splitting, then the fewest partitions, then the fewest readers, then keeping
-messages no longer than now.
+too much. Of those that work, the planner offers the one that loses the fewest messages by then. One
+that misses the deadline may lose fewer. Ties go to the lowest read rate, then no splitting, then the
+fewest partitions, then the fewest readers, then keeping messages no longer than now.
 
 It shows the plan's changes, the time from which the backlog stays at 0, how many more messages are
 lost, and whose order is broken, beside what happens if nothing changes. **Apply plan** makes the

@@ -79,8 +79,8 @@ view Glossary() {
     <dd>
       "Press Plan a recovery, beside the advice, and pick a deadline and the changes that you'd"
       " accept. The stream stands still meanwhile. A plan works if by then the backlog is 0, and every"
-      " partition has a reader with time to spare. You're offered the one that loses the fewest"
-      " messages, with exact figures and the keys whose order it breaks."
+      " partition has a reader with time to spare. Of those that work, you're offered the one that"
+      " loses the fewest messages, with exact figures and the keys whose order it breaks."
     </dd>
   </dl>
 }
