@@ -96,3 +96,30 @@ test "a partition can be skipped by keyboard alone on a phone, and the keys stil
   tab.press("tab")
   expect tab.is_focused(role(:button, "Rewind P1"))
 }
+
+// The first word of each row, which is its key or its partition.
+fn order(tab: BrowserTab) -> List<Text> {
+  tab.texts(css("tbody td:first-child")).map(text => Text(text.cut(' ').0))
+}
+
+// Lets time pass without moving the pointer.
+fn step_by_key(tab: BrowserTab, seconds: Size) {
+  for _ in 0..seconds { tab.press("s") }
+}
+
+test "a click splits the key that the pointer came to rest on, a minute before" {
+  set_time_limit(240s)
+  tab = open_paused()
+  tab.click("Too few readers")
+  tab.click(css(".guide .primary"))
+  tab.hover("Split kite")
+  place = tab.bounding_box("Split kite")
+  expect cells(tab)[15..19] == ["kite", "P4", "36", "672"]
+  step_by_key(tab, 60)
+  expect cells(tab)[15..19] == ["kite", "P4", "36", "0"] and tab.bounding_box("Split kite") == place
+  tab.pointer_down()
+  tab.pointer_up()
+  expect tab.is_checked("Split kite") and tab.count(css("tbody input:checked")) == 1
+  tab.hover("Keys")
+  expect order(tab)[..4] == ["iris", "cobalt", "acme", "birch"]
+}
