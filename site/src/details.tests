@@ -1,4 +1,4 @@
-import test_tabs { BrowserTab, css, role }
+import test_tabs { BrowserTab, css, open_tab, role }
 import ./helpers { open_paused, step }
 
 with test_tabs
@@ -122,4 +122,50 @@ test "a click splits the key that the pointer came to rest on, a minute before" 
   expect tab.is_checked("Split kite") and tab.count(css("tbody input:checked")) == 1
   tab.hover("Keys")
   expect order(tab)[..4] == ["iris", "cobalt", "acme", "birch"]
+}
+
+fn rows(tab: BrowserTab) -> List<Text> { tab.texts(css("tbody tr")) }
+
+// A flood of kite is about to lift it, and P4, past the others.
+fn open_sorted(browser: Str, topic: Str, header: Str) -> BrowserTab {
+  tab = open_tab("/", browser: browser)
+  tab.click("Pause")
+  tab.type("A flood adds", "400")
+  tab.click("Flood kite")
+  tab.click(topic)
+  tab.click(role(:button, header))
+  tab
+}
+
+test "however a table is sorted, the pointer holds its rows' order, and nothing else" {
+  set_time_limit(240s)
+  (topic, header) = each(
+    ("Keys", "Key"),
+    ("Keys", "Partition"),
+    ("Keys", "Sent/s"),
+    ("Keys", "Backlog"),
+    ("Positions", "Partition"),
+    ("Positions", "Oldest kept"),
+    ("Positions", "Saved"),
+    ("Positions", "Next to read"),
+    ("Positions", "Sent"),
+    ("Positions", "Repeated"),
+    ("Positions", "Lost"),
+  )
+  (tab, untouched) = (open_sorted("one", topic, header), open_sorted("other", topic, header))
+  before = order(tab)
+
+  // These let time pass, add readers, split a key and start over, as the pointer goes down the
+  // rows.
+  for index, keys in [["s", "s"], ["n", "n"], ["s", "s"], ["shift+r", "s"]] {
+    tab.hover(css("tbody tr:nth-child({index + 1}) td:first-child"))
+    for key in keys {
+      tab.press(key)
+      untouched.press(key)
+      expect order(tab) == before and rows(tab).sorted() == rows(untouched).sorted()
+    }
+  }
+
+  tab.hover(role(:button, header))
+  expect rows(tab) == rows(untouched)
 }
