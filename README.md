@@ -208,6 +208,12 @@ counts messages. At the limits, an answer takes about 0.4 seconds in Chromium, a
   which keys are overloaded. A slow model runs every plan on the stream itself, in random incidents,
   and has to give the same answer.
 
+**A click in a table acts on the row that the pointer came to rest on.** While the pointer is over the
+rows of the Keys or Positions table, or a row's menu is open under it, they keep their order and
+their figures go on changing. A new row goes at the end. They're sorted again when it leaves.
+
+- Only tested: with each column's order, with a finger, and as the picture above changes height.
+
 ## What I decided where the brief is silent
 
 - A partition has its "own reader" if that reader is alive and holds no other. So a plan may replace

@@ -49,6 +49,9 @@ p { margin: 0; }
 
 .workbench { display: grid; grid-template-columns: minmax(0, 1fr); gap: 0.75rem; }
 
+/* If what's above a table changes height, the browser scrolls to keep the rows under the pointer. */
+main:has(tbody:hover) > :not(.workbench) { overflow-anchor: none; }
+
 @media (min-width: 60rem) {
   .workbench { grid-template-columns: minmax(0, 1fr) 22rem; }
 }

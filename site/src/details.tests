@@ -1,4 +1,4 @@
-import test_tabs { BrowserTab, css, open_tab, role }
+import test_tabs { BrowserTab, css, open_blank_tab, open_tab, role, wait }
 import ./helpers { open_paused, step }
 
 with test_tabs
@@ -168,4 +168,49 @@ test "however a table is sorted, the pointer holds its rows' order, and nothing 
 
   tab.hover(role(:button, header))
   expect rows(tab) == rows(untouched)
+}
+
+test "a tap splits the key that the finger came down on" {
+  set_time_limit(120s)
+  tab = open_blank_tab()
+  tab.add_touch_screen()
+  tab.visit("/")
+  for button in ["Pause", "Flood kite"] { tab.tap(button) }
+  tab.finger_down("Split birch", 10.0, 10.0)
+  step_by_key(tab, 1)
+  tab.finger_up()
+  expect tab.is_checked("Split birch") and order(tab)[..3] == ["acme", "grove", "birch"]
+  wait(1s)
+  expect order(tab)[..4] == ["acme", "grove", "kite", "birch"]
+}
+
+test "the rows stay under the pointer when the picture above them shrinks" {
+  set_time_limit(120s)
+  tab = open_paused()
+  tab.resize(1280, 1000)
+  for _ in 0..7 { tab.click("Add reader") }
+  for reader in [9, 10] { tab.click("Kill reader {reader}") }
+  tab.scroll_by(css(".board"), 0.0, 450.0)
+  tab.hover("Split cobalt")
+  (board, place) = (tab.bounding_box(css(".board")), tab.bounding_box("Split cobalt"))
+  step_by_key(tab, 6)
+  expect board.y + board.height > 100.0
+    and tab.bounding_box(css(".board")).height < board.height - 50.0
+  expect (tab.bounding_box("Split cobalt").y - place.y).abs() < 1.0
+}
+
+test "a partition that comes while the pointer holds the rows goes at the end" {
+  tab = open_paused()
+  for button in ["Too few partitions", "Add 3 readers", "Positions"] { tab.click(button) }
+  tab.click(role(:button, "Sent"))
+  tab.hover("Rewind P0")
+  tab.press("n")
+
+  // The new ones have been sent nothing, so they'd be sorted first.
+  expect order(tab) == ["P0", "P1", "P2", "P3", "P4", "P5"]
+  tab.hover("Positions")
+  expect order(tab) == ["P3", "P4", "P5", "P0", "P1", "P2"]
+  tab.hover("Rewind P0")
+  tab.press("shift+r")
+  expect order(tab) == ["P0", "P1", "P2"]
 }

@@ -3,6 +3,7 @@ import fields
 import extra/data_table { column }
 import ./advice
 import ./session
+import ./steady_table { SteadyTable }
 import ./stream { Stream }
 import ./traffic { Key }
 
@@ -31,7 +32,7 @@ pub view KeyTable() {
   ]
   live table = data_table.table(@rows, row => row.sender.name, @columns, default_sort: "-backlog")
 
-  <data_table.Table class="key-table" table={@table} label="Keys" cards={false}>
+  <SteadyTable class="key-table" table={@table} label="Keys" cards={false}>
     view cell(row, field) {
       match field {
         "sender" => {
@@ -45,7 +46,7 @@ pub view KeyTable() {
         else => "{@table.cell_text(row, field)}"
       }
     }
-  </data_table.Table>
+  </SteadyTable>
 }
 
 view SplitSwitch(sender: Key) {

@@ -5,6 +5,7 @@ import extra/data_table { column }
 import widgets/menus
 import ./partition { Partition }
 import ./session
+import ./steady_table { SteadyTable }
 import ./toolbar { RewindItems }
 
 pub data PositionRow {
@@ -46,7 +47,7 @@ pub view PositionTable() {
   ]
   live table = data_table.table(@rows, row => "{row.index}", @columns)
 
-  <data_table.Table table={@table} class="positions" label="Positions">
+  <SteadyTable table={@table} class="positions" label="Positions">
     view cell(row, field) {
       match field {
         "index" => "P{row.index}"
@@ -62,7 +63,7 @@ pub view PositionTable() {
         </div>
       }
     }
-  </data_table.Table>
+  </SteadyTable>
   <p class="ledger muted">{ledger(session.current.partitions)}</p>
 }
 
