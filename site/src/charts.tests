@@ -1,4 +1,4 @@
-import test_tabs { css, role, wait }
+import test_tabs { css, open_tab, role, wait }
 import ./helpers { open_paused, step }
 
 expect axis_top(0) == 100 and axis_top(2000) == 3000 and axis_top(5280) == 10_000
@@ -48,4 +48,15 @@ test "the keyboard can find out how much of a column is lost" with test_tabs {
   for _ in 0..3 { tab.press("tab") }
   wait(1s)
   expect tab.texts(role(:tooltip)) == ["4,800 waiting, 11,040 lost"]
+}
+
+test "a column's tooltip follows the clock while the pointer rests on it" with test_tabs {
+  set_time_limit(240s)
+  tab = open_tab("/")
+  tab.hover(css(".now"))
+  wait(500ms)
+  expect tab.texts(role(:tooltip)) == ["15,840 waiting, 0 lost"]
+  wait(100s)
+  expect tab.texts(css(".elapsed")) == ["4:40"]
+  expect tab.texts(role(:tooltip)) == ["19,200 waiting, 5,440 lost"]
 }
