@@ -1,4 +1,4 @@
-import test_tabs { css, open_tab, wait }
+import test_tabs { css, open_tab, role, wait }
 
 with test_tabs
 
@@ -63,4 +63,29 @@ test "nothing is told only to someone who points at it" {
     expect tab.count(css("[title]")) == 0 and tab.count(css("[data-tip]")) > 0
     expect tab.count(css("[data-tip]:not(button, [tabindex='0'])")) == 0
   }
+}
+
+// Stet's tooltips read their `data-tip` only as they open, so that suits only text that never
+// changes.
+test "every tooltip that's left open says what it would if it were opened afresh" {
+  set_time_limit(240s)
+  tab = open_tab("/")
+  for button in ["Pause", "Positions"] { tab.click(button) }
+  tab.focus("Play")
+  var seen = Set<Text>()
+  for _ in 0..70 {
+    tab.press("tab")
+    wait(500ms)
+    if not tab.is_visible(role(:tooltip)) { continue }
+
+    // A real press would close the tooltip.
+    tab.fire_event(role(:button, "Step one second"), "click")
+    left_open = tab.texts(role(:tooltip))
+    for key in ["shift+tab", "tab"] { tab.press(key) }
+    wait(500ms)
+    expect tab.texts(role(:tooltip)) == left_open
+    seen.add(left_open[0])
+  }
+
+  expect seen.has("Rewind P5") and tab.texts(css(".elapsed")) != ["3:00"]
 }
