@@ -214,6 +214,9 @@ their figures go on changing. A new row goes at the end. They're sorted again wh
 
 - Only tested: with each column's order, with a finger, and as the picture above changes height.
 
+**A column's tooltip gives its present figures,** by pointer or by keyboard. It stays open while keys
+run the clock, and closes at Escape, a press or a scroll. That's only tested.
+
 ## What I decided where the brief is silent
 
 - A partition has its "own reader" if that reader is alive and holds no other. So a plan may replace
@@ -262,3 +265,5 @@ site/src/proofs.
 
 Of Stet's parts, it uses the look, icons, data_table, tabs, menus, tooltips, dialog and shortcuts.
 It leaves out toasts, because a presenter needs the last event to stay on screen while explaining it.
+The chart's columns draw their own tooltip in a floating panel. Stet's keeps the text that it opened
+with, and both it and the hover card close at the keys that run the clock.

@@ -1,4 +1,6 @@
 // Two charts: the backlog over time, and what each number of readers would do to it.
+import page { Window }
+import widgets/floating
 import ./forecast { Outcome, outlook_seconds }
 import ./recording { history_seconds }
 import ./session
@@ -12,6 +14,8 @@ pub view Charts() {
 }
 
 view GroupSizes() {
+  // The column that the pointer or the focus is on, by its number of readers.
+  var chosen: Size? = none
   live outcomes = forecast.outcomes_by_group_size(session.current)
   live tallest = max(@outcomes.map(outcome => outcome.backlog + outcome.lost).max() else 0, 1)
 
@@ -25,19 +29,30 @@ view GroupSizes() {
       <li><i class="swatch lost"></i>"Lost on the way"</li>
     </ul>
     <ol class="outcomes">
-      for outcome in @outcomes { <Column outcome={outcome} tallest={@tallest}/> }
+      for outcome in @outcomes {
+        <Column outcome={outcome} tallest={@tallest} chosen={edit @chosen}/>
+      }
     </ol>
+    if @chosen is some(readers) { <Tip key={readers} outcome={@outcomes[readers - 1]}/> }
   </section>
 }
 
-view Column(outcome: Outcome, tallest: Int) {
+view Column(outcome: Outcome, tallest: Int, edit chosen: Size?) {
   live is_now = outcome.readers == session.current.living_readers().size
   live idle = outcome.readers - session.current.partitions.size
+
+  fn leave() {
+    if @chosen == outcome.readers { @chosen = none }
+  }
 
   <li
     class.now={@is_now}
     tabindex="0"
-    data-tip="{outcome.backlog.with_commas()} waiting, {outcome.lost.with_commas()} lost"
+    aria-describedby={if @chosen == outcome.readers { "column-tip" } else { none }}
+    on.pointerenter={@chosen = outcome.readers}
+    on.pointerleave={leave()}
+    on.focus={@chosen = outcome.readers}
+    on.blur={leave()}
   >
     <div class="column">
       <span class="amount">{wording.rounded(outcome.backlog + outcome.lost)}</span>
@@ -49,6 +64,38 @@ view Column(outcome: Outcome, tallest: Int) {
       if @is_now { "now" } else if @idle > 0 { "{@idle} idle" }
     </small>
   </li>
+}
+
+// A `data-tip` is only read as its tooltip opens, and these figures change every second.
+view Tip(outcome: Outcome) {
+  var is_open = false
+
+  // A press or a scroll closes it. A key doesn't, since keys are how the clock is run meanwhile.
+  task open_for_a_while {
+    await sleep(300ms)
+    @is_open = true
+    while await Window.wait_for_input(false) {}
+    @is_open = false
+  }
+
+  task close_on_escape {
+    run while @is_open
+
+    await Window.wait_for_key("Escape")
+    @is_open = false
+  }
+
+  if @is_open {
+    <floating.Panel
+      id="column-tip"
+      anchor={:element(".outcomes li:nth-child({outcome.readers})")}
+      placement={floating.Placement { align: :center }}
+    >
+      <span role="tooltip">
+        "{outcome.backlog.with_commas()} waiting, {outcome.lost.with_commas()} lost"
+      </span>
+    </floating.Panel>
+  }
 }
 
 // In this chart x is seconds from now, and y is minus the backlog.

@@ -37,7 +37,9 @@ test "the chart of group sizes tells what's lost from what's waiting" with test_
   tab.type("Messages are kept for", "30")
 
   // Only 30 × 160 of the 15,840 would still be there.
-  expect tab.attribute(css(".now"), "data-tip") == "4,800 waiting, 11,040 lost"
+  tab.hover(css(".now"))
+  wait(1s)
+  expect tab.texts(role(:tooltip)) == ["4,800 waiting, 11,040 lost"]
   expect tab.attribute(css(".now .lost"), "style") == "height: {11_040 * 85 / 34_080}%;"
 }
 
@@ -59,4 +61,26 @@ test "a column's tooltip follows the clock while the pointer rests on it" with t
   wait(100s)
   expect tab.texts(css(".elapsed")) == ["4:40"]
   expect tab.texts(role(:tooltip)) == ["19,200 waiting, 5,440 lost"]
+}
+
+test "a column's tooltip outlasts the clock's keys, until Escape or it's left" with test_tabs {
+  set_time_limit(120s)
+  tab = open_paused()
+  by_pointer = each(true, false)
+  column = css(".outcomes li:nth-child(4)")
+  if by_pointer { tab.hover(column) } else { tab.focus(column) }
+  wait(1s)
+  expect tab.texts(role(:tooltip)) == ["12,480 waiting, 0 lost"]
+
+  // P0 falls behind by another 88 before the fourth reader would come.
+  tab.press("s")
+  expect tab.texts(role(:tooltip)) == ["12,568 waiting, 0 lost"]
+  expect tab.attribute(column, "aria-describedby") == "column-tip"
+  tab.press("escape")
+  expect not tab.is_visible(role(:tooltip))
+  if by_pointer { tab.hover(css(".now")) } else { tab.press("shift+tab") }
+  wait(1s)
+  expect tab.texts(role(:tooltip)) == ["15,928 waiting, 0 lost"]
+  if by_pointer { tab.hover(css("h1")) } else { tab.focus("Keys") }
+  expect not tab.is_visible(role(:tooltip))
 }

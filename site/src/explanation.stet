@@ -104,7 +104,8 @@ fn note_on_clearing(outlook: Forecast) -> Text {
 }
 
 // What the planner says when its best plan is to change nothing.
-pub const why_no_change = "The deadline is met as things are, and no allowed change that meets it would lose fewer messages."
+pub const why_no_change = "The deadline is met as things are, and no allowed change that meets it"
+  + " would lose fewer messages."
 
 // Returns the words for a button that runs this command.
 pub fn label(command: Command) -> Text {
