@@ -49,8 +49,8 @@ p { margin: 0; }
 
 .workbench { display: grid; grid-template-columns: minmax(0, 1fr); gap: 0.75rem; }
 
-/* If what's above a table changes height, the browser scrolls to keep the rows under the pointer. */
-main:has(tbody:hover) > :not(.workbench) { overflow-anchor: none; }
+/* If what's above changes height, the browser scrolls to keep a table's rows under the pointer. */
+.on-workbench > :not(.workbench) { overflow-anchor: none; }
 
 @media (min-width: 60rem) {
   .workbench { grid-template-columns: minmax(0, 1fr) 22rem; }

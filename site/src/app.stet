@@ -11,7 +11,10 @@ import ./transport { Transport }
 import ./tuning { Tuning }
 
 view Page() {
-  <main on.keydown={help.press(event)}>
+  // A `:has(:hover)` rule could do without this, but makes every second much slower to draw.
+  var is_on_workbench = false
+
+  <main class.on-workbench={@is_on_workbench} on.keydown={help.press(event)}>
     <header class="masthead">
       <h1>"Message backlog " <span class="muted">"and rebalancing"</span></h1>
       <LessonTabs/>
@@ -22,7 +25,11 @@ view Page() {
     <Summary/>
     <Board/>
     <Charts/>
-    <div class="workbench">
+    <div
+      class="workbench"
+      on.pointerenter={@is_on_workbench = true}
+      on.pointerleave={@is_on_workbench = false}
+    >
       <Details/>
       <Tuning/>
     </div>
