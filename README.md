@@ -63,8 +63,8 @@ plan is any mix of the rest, or none, made in the same second and in this order:
 
 A plan works if, at the deadline, the backlog is 0 and every partition has a reader that isn't sent
 too much. Of those that work, the planner offers the one that loses the fewest messages by then. One
-that misses the deadline may lose fewer. Ties go to the lowest read rate, then no splitting, then the
-fewest partitions, then the fewest readers, then keeping messages no longer than now.
+that misses the deadline may lose fewer. Ties go to the lowest read rate, then no splitting, then
+the fewest partitions, then the fewest readers, then keeping messages no longer than now.
 
 It shows the plan's changes, the time from which the backlog stays at 0, how many more messages are
 lost, and whose order is broken, beside what happens if nothing changes. **Apply plan** makes the
@@ -133,8 +133,9 @@ one reader,** unless there are no readers at all.
 
 - Proved: that rule. While a dead reader holds a partition, the advice says so and has no button. It
   only blames a key, too few partitions or slow readers when a partition is too much for one reader.
-- Only tested: which of those three it blames, and the remedy that it offers. One remedy may not be
-  enough: growing or splitting can overload a reader, and bring a loss closer until more are added.
+- Only tested: which of those three it blames, and the remedy that it offers. It may blame slow
+  readers when splitting alone isn't enough. One remedy may not be enough: growing or splitting can
+  overload a reader, and bring a loss closer until more are added.
 
 **Otherwise, readers are advised when one is sent too much, or when more would lose fewer messages**
 in the next 15 minutes. In the first case the advice asks for the fewest that end the overload, and
@@ -159,8 +160,8 @@ How that's checked:
 the others.** It isn't advised when only skipped ones are at stake.
 
 - Proved: it's advised only if every partition has a living reader that isn't sent too much, and in
-  a trial run it loses fewer in 15 minutes, and no more than the count of skipped messages. If so, it
-  always is advised while there's a backlog and a loss is coming.
+  a trial run it loses fewer in 15 minutes, and no more than the count of skipped messages. If so,
+  it always is advised while there's a backlog and a loss is coming.
 - Only tested: that count, and that the ones then lost are the skipped ones.
 
 **The countdown is exact, and "Safe" means that nothing will be lost,** if nothing is changed.
@@ -199,7 +200,7 @@ own.**
 
 **No allowed plan that works is better than the one offered, and the planner says that none works
 only when that's true.** There can be nearly 4,000 plans, so each gets a quick trial run that only
-counts messages. At the limits, an answer takes about 0.4 seconds in Chromium, as measured by hand.
+counts messages. At the limits, an answer takes under a second in Chromium, as measured by hand.
 
 - Proved: the plan that's offered is allowed, and is the best of those that work in their trial
   runs. If none is offered, then none worked in its trial, and any longer deadline that's named is
@@ -208,14 +209,14 @@ counts messages. At the limits, an answer takes about 0.4 seconds in Chromium, a
   which keys are overloaded. A slow model runs every plan on the stream itself, in random incidents,
   and has to give the same answer.
 
-**A click in a table acts on the row that the pointer came to rest on.** While the pointer is over the
-rows of the Keys or Positions table, or a row's menu is open under it, they keep their order and
+**A click in a table acts on the row that the pointer came to rest on.** While the pointer is over
+the rows of the Keys or Positions table, or a row's menu is open under it, they keep their order and
 their figures go on changing. A new row goes at the end. They're sorted again when it leaves.
 
 - Only tested: with each column's order, with a finger, and as the picture above changes height.
 
-**A column's tooltip gives its present figures,** by pointer or by keyboard. It stays open while keys
-run the clock, and closes at Escape, a press or a scroll. That's only tested.
+**A column's tooltip gives its present figures,** by pointer or by keyboard. It stays open while
+keys run the clock, and closes at Escape, a press or a scroll. That's only tested.
 
 ## What I decided where the brief is silent
 
@@ -231,7 +232,8 @@ run the clock, and closes at Escape, a press or a scroll. That's only tested.
 - A key that isn't split is "overloaded" if its partition is too much for a reader, and the key
   either is too much by itself or sends at least twice the average. The advice splits no other key.
 - Skipped messages that nobody had read count as lost when they expire, and not at the skip. So the
-  countdown can run while the backlog is 0. Their lane draws them in pink, and the advice counts them.
+  countdown can run while the backlog is 0. Their lane draws them in pink, and the advice counts
+  them.
 - Keeping messages longer only puts off the loss of skipped ones. The advice doesn't offer it for
   their sake. A plan may, since it counts losses only to its deadline, and the planner then says
   that the loss is only put off.
@@ -246,6 +248,17 @@ run the clock, and closes at Escape, a press or a scroll. That's only tested.
   equally among those of its partitions that need it.
 - A message that was read once isn't lost, even if it expires while it waits to be read again.
 - There are 12 keys, and at most 8 partitions and 10 readers. Partitions can't be removed.
+
+## Known limits
+
+- In high-contrast mode, the marks for the positions, the chart's columns and the legends' colors
+  vanish. The figures can all still be read.
+- At 960 pixels wide, the Positions table can overflow slightly, and then scrolls sideways.
+- With every key flooded, one second of the stream can take up to a quarter of a second to work out
+  and draw, which is too slow for 10×.
+- When what's above the tables changes height, the browser scrolls to keep their rows under the
+  pointer. It can't do that at the very top of the page, so in a window that's tall enough to show
+  the tables from there, they can still shift.
 
 ## The code
 
@@ -264,6 +277,6 @@ session.stet has the page's state, and app.stet lays out the views. The longer l
 site/src/proofs.
 
 Of Stet's parts, it uses the look, icons, data_table, tabs, menus, tooltips, dialog and shortcuts.
-It leaves out toasts, because a presenter needs the last event to stay on screen while explaining it.
-The chart's columns draw their own tooltip in a floating panel. Stet's keeps the text that it opened
-with, and both it and the hover card close at the keys that run the clock.
+It leaves out toasts, because a presenter needs the last event to stay on screen while explaining
+it. The chart's columns draw their own tooltip in a floating panel. Stet's keeps the text that it
+opened with, and both it and the hover card close at the keys that run the clock.
