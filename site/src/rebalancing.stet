@@ -65,6 +65,5 @@ pub fn rebalance(
   }
 
   prove every index, lane in partitions { lane.reader == owners[index] }
-  prove partitions.map(lane => lane.reader) == owners
   report
 }

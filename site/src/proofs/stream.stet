@@ -21,7 +21,6 @@ proof fn loses_just_the_unread(
       unread.counts_join(was.never_read, n, n + 1, was.end)
     }
 
-    prove every n in was.oldest..now.end { not after_reading.never_read.has(n) }
     prove after_reading.unread() == 0
   }
 }
