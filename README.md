@@ -176,7 +176,7 @@ the others.** It isn't advised when only skipped ones are at stake.
 times in that second,** and nothing else is changed. A rebalance has room for only one newcomer, so
 there's no other way for readers to join.
 
-- Only tested: in random incidents, that adding several leaves the same stream as the presses do,
+- Only tested: on random streams, that adding several leaves the same stream as the presses do,
   and that the chart's columns, the advice's number and a plan's figures are what presses give.
 
 **A rebalance moves as few partitions as it can.**
