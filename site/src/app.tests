@@ -1,27 +1,28 @@
 import test_tabs { css, open_tab, role, wait }
+import ./page_helpers { clock, open_paused }
 
 with test_tabs
 
 test "the clock runs, speeds up, pauses and steps" {
   tab = open_tab("/")
   wait(2s)
-  expect tab.texts(css(".elapsed")) == ["3:02"]
+  expect clock(tab) == "3:02"
   tab.click("4×")
   wait(1s)
   tab.click("Pause")
   wait(5s)
-  expect tab.texts(css(".elapsed")) == ["3:06"]
+  expect clock(tab) == "3:06"
   tab.click("Play")
   tab.click("Step one second")
   wait(5s)
-  expect tab.texts(css(".elapsed")) == ["3:07"]
+  expect clock(tab) == "3:07"
 }
 
 test "a presenter can drive it from the keyboard" {
   tab = open_tab("/")
   for key in ["p", "n", "a", "s"] { tab.press(key) }
   wait(2s)
-  expect tab.texts(css(".elapsed")) == ["3:01"] and tab.count(css(".reader")) == 3 + 5 + 1
+  expect clock(tab) == "3:01" and tab.count(css(".reader")) == 3 + 5 + 1
   tab.press("shift+r")
   expect tab.count(css(".reader")) == 3
   tab.press("?")
@@ -48,14 +49,12 @@ test "the page fits a phone and a tablet" {
 
 test "random use never breaks the page" {
   set_time_limit(240s)
-  tab = open_tab("/")
-  tab.click("Pause")
+  tab = open_paused()
   tab.run_random_steps(60)
 }
 
 test "nothing is told only to someone who points at it" {
-  tab = open_tab("/")
-  tab.click("Pause")
+  tab = open_paused()
   for topic in ["Keys", "Positions", "Log"] {
     tab.click(topic)
 
@@ -87,5 +86,5 @@ test "every tooltip that's left open says what it would if it were opened afresh
     seen.add(left_open[0])
   }
 
-  expect seen.has("Rewind P5") and tab.texts(css(".elapsed")) != ["3:00"]
+  expect seen.has("Rewind P5") and clock(tab) != "3:00"
 }

@@ -1,5 +1,5 @@
 import test_tabs { css }
-import ./helpers { open_paused, step }
+import ./page_helpers { lane_backlogs, latest, open_paused, step }
 
 with test_tabs
 
@@ -7,7 +7,7 @@ test "each lane shows its traffic, its backlog and where its reader is" {
   tab = open_paused()
   expect tab.texts(css(".lane:first-child .key")) == ["acme", "grove"]
   expect tab.texts(css(".inflow")) == ["160/s", "32/s", "44/s", "28/s", "40/s", "36/s"]
-  expect tab.texts(css(".backlog")) == ["5,280", "0", "0", "0", "0", "0"]
+  expect lane_backlogs(tab) == ["5,280", "0", "0", "0", "0", "0"]
 
   // 5,280 messages are 33 seconds' worth, of the 120 that the lane shows.
   expect tab.attribute(css(".lane:first-child .cursor"), "style") == "left: 27.5%;"
@@ -19,7 +19,7 @@ test "a key floods its own partition until it's clicked again" {
   tab.click("Flood kite")
   step(tab, 2)
   expect tab.texts(css(".inflow")) == ["40/s", "32/s", "44/s", "28/s", "160/s", "36/s"]
-  expect tab.texts(css(".backlog")) == ["5,216", "0", "0", "0", "184", "0"]
+  expect lane_backlogs(tab) == ["5,216", "0", "0", "0", "184", "0"]
 }
 
 test "a new reader takes one partition, which pauses for three seconds" {
@@ -28,10 +28,9 @@ test "a new reader takes one partition, which pauses for three seconds" {
   tab.click("Add reader")
   expect tab.texts(css(".who"))
     == ["Reader 1 P0", "Reader 2 P1 P4", "Reader 3 P2 P5", "Reader 4 P3"]
-  expect tab.texts(css(".latest")) == [
-    "3:00 A rebalance moved P3 to reader 4, and paused 1 partition."
-      + " Dealing them all afresh would have moved 3.",
-  ]
+  expect latest(tab)
+    == "3:00 A rebalance moved P3 to reader 4, and paused 1 partition."
+      + " Dealing them all afresh would have moved 3."
 
   // The wire runs from the middle of the fourth of six rows to that of the last of four.
   expect tab.attribute(css(".wire.stalled"), "d") == "M0 583C60 583 40 875 100 875"
@@ -80,8 +79,8 @@ test "a rewind puts ten seconds of each partition back" {
   tab = open_paused()
   tab.click("Rewind all")
   tab.click("By 10 seconds")
-  expect tab.texts(css(".backlog")) == ["6,880", "320", "440", "280", "400", "360"]
-  expect tab.texts(css(".latest")) == ["3:00 A rewind put 3,400 messages back into the backlog."]
+  expect lane_backlogs(tab) == ["6,880", "320", "440", "280", "400", "360"]
+  expect latest(tab) == "3:00 A rewind put 3,400 messages back into the backlog."
 }
 
 test "a lane draws its saved position, and each kind of message in its own color" {
@@ -108,6 +107,6 @@ test "a killed reader isn't said to have saved work that has merely expired" {
 
   // Reader 1 has only P0. It has read 300 since 3:00, each just before it expired.
   tab.click("Kill reader 1")
-  expect tab.texts(css(".latest"))
-    == ["3:03 Reader 1 was killed. What it hadn't saved has expired, so none is read again."]
+  expect latest(tab)
+    == "3:03 Reader 1 was killed. What it hadn't saved has expired, so none is read again."
 }

@@ -1,5 +1,5 @@
 import test_tabs { css, open_tab, role, wait }
-import ./helpers { open_paused, step }
+import ./page_helpers { clock, open_paused, step }
 
 expect axis_top(0) == 100 and axis_top(2000) == 3000 and axis_top(5280) == 10_000
 
@@ -59,7 +59,7 @@ test "a column's tooltip follows the clock while the pointer rests on it" with t
   wait(500ms)
   expect tab.texts(role(:tooltip)) == ["15,840 waiting, 0 lost"]
   wait(100s)
-  expect tab.texts(css(".elapsed")) == ["4:40"]
+  expect clock(tab) == "4:40"
   expect tab.texts(role(:tooltip)) == ["19,200 waiting, 5,440 lost"]
 }
 

@@ -1,5 +1,5 @@
 import test_tabs { BrowserTab, css, open_blank_tab, open_tab, role, wait }
-import ./helpers { open_paused, step }
+import ./page_helpers { clock, go_on, lane_backlogs, latest, open_lesson, open_paused, step }
 
 with test_tabs
 
@@ -30,7 +30,7 @@ test "one partition can be rewound to its oldest message" {
   for _ in 0..2 {
     tab.click("Rewind P1")
     tab.click("To the oldest message")
-    expect tab.texts(css(".backlog")) == ["5,280", "3,840", "0", "0", "0", "0"]
+    expect lane_backlogs(tab) == ["5,280", "3,840", "0", "0", "0", "0"]
   }
 }
 
@@ -90,9 +90,9 @@ test "a partition can be skipped by keyboard alone on a phone, and the keys stil
   }
 
   tab.press("enter")
-  expect tab.texts(css(".latest")) == ["3:00 A skip took 5,280 messages out of the backlog."]
+  expect latest(tab) == "3:00 A skip took 5,280 messages out of the backlog."
   tab.press("s")
-  expect tab.texts(css(".elapsed")) == ["3:01"]
+  expect clock(tab) == "3:01"
   tab.press("tab")
   expect tab.is_focused(role(:button, "Rewind P1"))
 }
@@ -109,9 +109,8 @@ fn step_by_key(tab: BrowserTab, seconds: Size) {
 
 test "a click splits the key that the pointer came to rest on, a minute before" {
   set_time_limit(240s)
-  tab = open_paused()
-  tab.click("Too few readers")
-  tab.click(css(".guide .primary"))
+  tab = open_lesson("Too few readers")
+  go_on(tab)
   tab.hover("Split kite")
   place = tab.bounding_box("Split kite")
   expect cells(tab)[15..19] == ["kite", "P4", "36", "672"]

@@ -1,5 +1,5 @@
+// Streams for the tests to start from, and ways to measure them.
 import random
-import test_tabs { BrowserTab, open_tab }
 import ./command { Command }
 import ./stream { ReaderCount, Stream }
 import ./traffic { Key }
@@ -95,16 +95,4 @@ pub fn in_random_incident(seed: u32) -> Stream {
   }
 
   stream
-}
-
-// The page opens at 3:00 with three readers, a minute into a flood of the key acme. P0 is sent 160
-// a second, of which its reader has time for 72, so the backlog is 60 × 88 = 5,280.
-pub fn open_paused() -> BrowserTab {
-  tab = open_tab("/")
-  tab.click("Pause")
-  tab
-}
-
-pub fn step(tab: BrowserTab, seconds: Size) {
-  for _ in 0..seconds { tab.click("Step one second") }
 }

@@ -3,9 +3,10 @@ import test_tabs { BrowserTab, css, role }
 import ./advice
 import ./command { Command }
 import ./forecast { Forecast, Outcome, outcomes_by_group_size }
-import ./helpers { in_random_incident, open_paused, pressed }
+import ./helpers { in_random_incident, pressed }
 import ./lesson { Lesson }
 import ./stream { PartitionCount, Stream }
+import ./page_helpers { all_but_readers, countdown, flip, go_on, offered, open_lesson }
 
 fn opened(lesson: Lesson, commands: [Command]) -> Stream {
   var stream = lesson.opening().stream
@@ -119,10 +120,8 @@ test "after several join, the log ends with each partition that moved, even as t
 }
 
 fn open_two_readers_on_eight_partitions() -> BrowserTab {
-  tab = open_paused()
-  for button in ["Too few readers", "Add partition", "Add partition", "Stop reader 3"] {
-    tab.click(button)
-  }
+  tab = open_lesson("Too few readers")
+  for button in ["Add partition", "Add partition", "Stop reader 3"] { tab.click(button) }
 
   tab
 }
@@ -132,32 +131,23 @@ test "the advice's button ends the overload, and the line counts all that moved"
   expect tab.texts(css(".amount"))[2..6] == ["22.0k", "11.0k", "1.3k", "0"]
   tab.click("Add 3 readers")
   expect tab.texts(css(".load")) == ["82% load", "96% load", "53% load", "85% load", "75% load"]
-  expect tab.texts(role(:timer)) == ["Safe"]
+  expect countdown(tab) == "Safe"
   expect tab.has_text(css(".latest"), " moved 5 partitions, and paused 5 partitions.")
 }
 
 test "a plan adds the fewest readers that it would take to press for" with test_tabs {
   tab = open_two_readers_on_eight_partitions()
   tab.click("Plan a recovery")
-  for name in [
-    "Split overloaded keys",
-    "Read faster",
-    "Keep messages for 5:00",
-    "Grow to more partitions",
-  ] {
-    tab.click(role(:switch, name))
-  }
-
-  expect tab.texts(css(".offer :is(li, dd)")) == ["Add 4 readers", "1:20", "0"]
+  flip(tab, all_but_readers)
+  expect offered(tab) == ["Add 4 readers", "1:20", "0"]
   tab.click("10:00")
-  expect tab.texts(css(".offer :is(li, dd)")) == ["Add 3 readers", "7:15", "0"]
+  expect offered(tab) == ["Add 3 readers", "7:15", "0"]
 }
 
 test "a lesson's button is as many presses, but a press has its own line" with test_tabs {
   for lesson in ["Hot key", "Too few readers"] {
-    tab = open_paused()
-    tab.click(lesson)
-    tab.click(css(".guide .primary"))
+    tab = open_lesson(lesson)
+    go_on(tab)
     readers = tab.texts(css(".who"))
     expect tab.has_text(
       css(".latest"),

@@ -1,38 +1,18 @@
 import test_tabs { BrowserTab, css, role, wait }
-import ./helpers { open_paused, step }
+import ./page_helpers {
+  all_but_readers, backlog, clock, flip, left_script, offered, open_lesson, open_paused, step,
+  verdict,
+}
 
 with test_tabs
-
-fn open_lesson(title: Str) -> BrowserTab {
-  tab = open_paused()
-  tab.click(title)
-  tab
-}
-
-fn flip(tab: BrowserTab, names: [Str]) {
-  for name in names { tab.click(role(:switch, name)) }
-}
-
-const all_but_readers: List<Str> = [
-  "Split overloaded keys",
-  "Read faster",
-  "Keep messages for 5:00",
-  "Grow to more partitions",
-]
-
-// The plan's changes, then when the backlog is gone, and how many more are lost.
-fn offered(tab: BrowserTab) -> List<Text> { tab.texts(css(".offer :is(li, dd)")) }
 
 fn order(tab: BrowserTab) -> List<Text> { tab.texts(css(".order p")) }
 fn unchanged(tab: BrowserTab) -> List<Text> { tab.texts(css(".unchanged dd")) }
 fn refusal(tab: BrowserTab) -> List<Text> { tab.texts(css(".refusal :is(h3, .longer)")) }
-fn clock(tab: BrowserTab) -> Text { tab.texts(css(".elapsed"))[0] }
-fn backlog(tab: BrowserTab) -> Text { tab.texts(css(".totals dd"))[0] }
 
 const splits_acme = "It splits acme, whose messages will no longer be read in order."
 const none_could = "With the same switches, none of the deadlines could be met."
 const two_minutes_could = "With the same switches, the shortest deadline that could be met is 2:00."
-const left_script = "You've left the script. Carry on, or start over to follow it."
 
 fn moves(keys: Str) -> Text {
   "It moves {keys} to another partition, so new messages may be read before the old ones."
@@ -127,8 +107,7 @@ test "a plan may replace a lone partition's reader once it's killed, before it's
   tab.type("Usual traffic", "180")
   tab.click("Kill reader 3")
   step(tab, 3)
-  expect tab.texts(css(".verdict :is(h2, button)"))
-    == ["Reader 3 is dead, but the group doesn't know yet"]
+  expect verdict(tab) == ["Reader 3 is dead, but the group doesn't know yet"]
   tab.click("Plan a recovery")
   expect offered(tab) == ["Add 1 reader", "0:25", "0"]
   expect order(tab) == ["No key loses its order."] and not tab.is_visible(css(".lone-source"))

@@ -1,28 +1,21 @@
 // A skip, as a presenter sees it.
 import test_tabs { BrowserTab, css, role }
-import ./helpers { open_paused, step }
+import ./page_helpers {
+  backlog, countdown, go_on, lane_backlogs, latest, left_script, lost, open_lesson, repeated, step,
+}
 
 with test_tabs
 
 fn open_positions(lesson: Str) -> BrowserTab {
-  tab = open_paused()
-  tab.click(lesson)
+  tab = open_lesson(lesson)
   tab.click("Positions")
   tab
 }
-
-fn go_on(tab: BrowserTab) { tab.click(css(".guide .primary")) }
-fn latest(tab: BrowserTab) -> Text { tab.texts(css(".latest"))[0] }
-fn backlog(tab: BrowserTab) -> Text { tab.texts(css(".totals dd"))[0] }
-fn lost(tab: BrowserTab) -> Text { tab.texts(css(".totals dd"))[1] }
-fn repeated(tab: BrowserTab) -> Text { tab.texts(css(".totals dd"))[2] }
 
 // A partition's Saved, Next to read and Sent.
 fn positions(tab: BrowserTab, index: Size) -> List<Text> {
   tab.texts(css("tbody td"))[8 * index + 2..8 * index + 5]
 }
-
-const left_script = "You've left the script. Carry on, or start over to follow it."
 
 test "a skip empties a flooded partition, which then falls behind again" {
   tab = open_positions("Hot key")
@@ -44,7 +37,7 @@ test "Skip all makes one log entry, and doesn't pause a partition that has no ba
   expect tab.count(css(".stall")) == 5 and not tab.is_visible(css(".lane:nth-child(4) .stall"))
   expect tab.is_visible(left_script)
   step(tab, 3)
-  expect backlog(tab) == "1,026" and tab.texts(css(".backlog"))[3] == "0"
+  expect backlog(tab) == "1,026" and lane_backlogs(tab)[3] == "0"
 }
 
 test "a skip cuts a replay short" {
@@ -70,7 +63,7 @@ test "a rewind counts back from a skip" {
   expect backlog(tab) == "0" and repeated(tab) == "440"
 
   // Everything that was skipped had been read before.
-  expect tab.texts(role(:timer)) == ["Safe"]
+  expect countdown(tab) == "Safe"
 }
 
 test "whoever takes over from a dead reader starts from the skip" {
@@ -108,7 +101,7 @@ test "skipped messages are lost as they expire, at the end of the countdown" {
   tab.type("Messages are kept for", "40")
 
   // They came in the last 33 seconds, 160 in each.
-  expect tab.texts(role(:timer)) == ["0:08"]
+  expect countdown(tab) == "0:08"
   expect tab.texts(css(".verdict p"))
     == ["Every message is read as it arrives. Skipping left 5,280 messages to expire unread."]
   step(tab, 7)
@@ -116,7 +109,7 @@ test "skipped messages are lost as they expire, at the end of the countdown" {
   step(tab, 1)
   expect lost(tab) == "160" and tab.is_visible("Expiring unread now in P0")
   step(tab, 33)
-  expect lost(tab) == "5,280" and tab.texts(role(:timer)) == ["Safe"]
+  expect lost(tab) == "5,280" and countdown(tab) == "Safe"
   expect tab.texts(css(".verdict p")) == ["Every message is read as it arrives."]
 }
 

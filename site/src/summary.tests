@@ -1,22 +1,21 @@
 import test_tabs { BrowserTab, css, open_tab, role, wait }
-import ./helpers { open_paused, step }
+import ./page_helpers {
+  backlog, countdown, lane_backlogs, lost, open_lesson, open_paused, step, totals, verdict,
+}
 
 with test_tabs
-
-// The backlog, the lost and repeated messages, and the seconds paused.
-fn totals(tab: BrowserTab) -> List<Text> { tab.texts(css(".totals dd")) }
 
 test "the countdown reaches zero as the first messages are lost, and they're counted exactly" {
   set_time_limit(240s)
 
   // After 219 seconds of flood, 99 × 160 = 15,840 of it has expired and 219 × 72 = 15,768 is read.
   tab = open_tab("/")
-  expect tab.texts(role(:timer)) == ["2:39"]
+  expect countdown(tab) == "2:39"
   wait(158s)
-  expect tab.texts(role(:timer)) == ["0:01"] and totals(tab) == ["19,184", "0", "0", "0"]
+  expect countdown(tab) == "0:01" and totals(tab) == ["19,184", "0", "0", "0"]
   expect tab.texts(css(".standing small")) == ["loss in 0:01"]
   wait(1s)
-  expect tab.texts(role(:timer)) == ["0:00"] and totals(tab) == ["19,200", "72", "0", "0"]
+  expect countdown(tab) == "0:00" and totals(tab) == ["19,200", "72", "0", "0"]
   expect tab.is_visible("Expiring unread now in P0")
   wait(1s)
   expect tab.texts(css(".standing small")) == ["160 lost"]
@@ -32,7 +31,7 @@ test "the advice for a flood is to split the key, however many readers are added
   expect tab.has_text(css(".verdict p"), "P0 is sent 160 messages a second")
   expect tab.has_text(css(".verdict p"), "can read 100. Of those sent, 144 are acme's.")
   tab.click("Split the key acme")
-  expect tab.texts(role(:timer)) == ["Safe"] and tab.count(css(".verdict button")) == 0
+  expect countdown(tab) == "Safe" and tab.count(css(".verdict button")) == 0
 
   // P0 is now sent 16 + 24 a second, so 5,280 go in 88 seconds.
   expect tab.texts(css(".verdict p")) == [
@@ -56,15 +55,14 @@ test "a backlog that grows too slowly for the countdown isn't called safe" {
 
   // Reader 1 is sent 188 a second.
   tab.type("A reader reads", "180")
-  expect tab.texts(role(:timer)) == ["15:00+"]
+  expect countdown(tab) == "15:00+"
   tab.type("A reader reads", "200")
-  expect tab.texts(role(:timer)) == ["Safe"]
+  expect countdown(tab) == "Safe"
 }
 
 test "readers are advised when a surge has left more than can be read in time" {
   set_time_limit(120s)
-  tab = open_paused()
-  tab.click("Free play")
+  tab = open_lesson("Free play")
   tab.type("Messages are kept for", "300")
   tab.type("A flood adds", "400")
   floods = ["Flood cobalt", "Flood iris", "Flood fjord", "Flood lumen"]
@@ -79,7 +77,7 @@ test "readers are advised when a surge has left more than can be read in time" {
       + " minutes. With the partitions shared out, none would.",
   ]
   tab.click("Add 3 readers")
-  expect tab.texts(role(:timer)) == ["Safe"]
+  expect countdown(tab) == "Safe"
 
   // P2 has just over half of the backlog.
   expect tab.is_visible("P2 already has its own reader. Another can't help it")
@@ -87,8 +85,7 @@ test "readers are advised when a surge has left more than can be read in time" {
 
 test "readers are advised as soon as a partition's share of the backlog is down to three quarters" {
   set_time_limit(120s)
-  tab = open_paused()
-  tab.click("Free play")
+  tab = open_lesson("Free play")
   for _ in 0..2 { tab.click("Add reader") }
   step(tab, 10)
   tab.type("A reader reads", "60")
@@ -96,13 +93,12 @@ test "readers are advised as soon as a partition's share of the backlog is down 
   tab.click("Rewind P3")
   tab.click("By 10 seconds")
   step(tab, 4)
-  expect tab.texts(css(".backlog"))[3] == "332" and totals(tab)[0] == "412"
+  expect lane_backlogs(tab)[3] == "332" and backlog(tab) == "412"
   expect tab.is_visible("First in P2, if nothing changes")
-  expect tab.texts(css(".verdict h2, .verdict button"))
-    == ["P3 already has its own reader. Another can't help it"]
+  expect verdict(tab) == ["P3 already has its own reader. Another can't help it"]
 
   step(tab, 1)
-  expect tab.texts(css(".backlog"))[3] == "300" and totals(tab)[0] == "400"
+  expect lane_backlogs(tab)[3] == "300" and backlog(tab) == "400"
   expect tab.texts(css(".verdict h2, .verdict p, .verdict button")) == [
     "More readers will help",
     "Reader 3 is sent 80 messages a second and can read 60. They come from several partitions,"
@@ -110,7 +106,7 @@ test "readers are advised as soon as a partition's share of the backlog is down 
     "Add 1 reader",
   ]
   tab.click("Add 1 reader")
-  expect tab.texts(role(:timer)) == ["Safe"]
+  expect countdown(tab) == "Safe"
 }
 
 test "a second countdown doesn't skip its last second" {
@@ -119,12 +115,12 @@ test "a second countdown doesn't skip its last second" {
   for id in 1..=3 { tab.click("Stop reader {id}") }
   tab.type("Messages are kept for", "30")
   step(tab, 1)
-  lost = totals(tab)[1]
+  lost_before = lost(tab)
 
   // The oldest message is now unread, and has ten seconds more.
   tab.type("Messages are kept for", "40")
   step(tab, 10)
-  expect tab.texts(role(:timer)) == ["0:01"] and totals(tab)[1] == lost
+  expect countdown(tab) == "0:01" and lost(tab) == lost_before
   step(tab, 1)
-  expect tab.texts(role(:timer)) == ["0:00"] and totals(tab)[1] != lost
+  expect countdown(tab) == "0:00" and lost(tab) != lost_before
 }

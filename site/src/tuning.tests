@@ -1,5 +1,5 @@
 import test_tabs { css, role }
-import ./helpers { open_paused, step }
+import ./page_helpers { countdown, latest, open_paused, step }
 
 with test_tabs
 
@@ -16,7 +16,7 @@ test "the sliders change the traffic and the readers at once" {
 test "keeping messages for less time loses those that are already too old" {
   tab = open_paused()
   tab.type("Messages are kept for", "30")
-  expect tab.texts(role(:timer)) == ["0:01"]
+  expect countdown(tab) == "0:01"
   step(tab, 1)
 
   // The backlog would have been 5,368, and only 30 × 160 = 4,800 are kept.
@@ -32,7 +32,7 @@ test "a reader that saves every second has nothing to repeat" {
   tab.type("Positions are saved every", "1")
   step(tab, 2)
   tab.click("Kill reader 3")
-  expect tab.texts(css(".latest")) == ["3:02 Reader 3 was killed, with nothing unsaved."]
+  expect latest(tab) == "3:02 Reader 3 was killed, with nothing unsaved."
 }
 
 test "a rebalance can be made to pause every partition" {
