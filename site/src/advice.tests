@@ -1,13 +1,10 @@
 import random
-import ./explanation
 import ./forecast { Forecast }
-import ./helpers { Wait, after_random_surge, played, pressed, settled }
-import ./lesson { Lesson }
-import ./traffic { Traffic }
-
-fn advice_for(stream: Stream) -> Advice {
-  advise(stream, Forecast(stream).first_loss() is not none)
+import ./helpers {
+  Wait, advice_for, after_random_surge, after_surge, backlogs, busiest_inflow, loads, lost_later,
+  opened, played, settled, words_for,
 }
+import ./traffic { Traffic }
 
 fn after(readers: Size, commands: [Command]) -> Advice {
   var stream = settled(readers)
@@ -70,27 +67,17 @@ test "when the advice is to wait or to add readers, that leaves every reader tim
   is_to_add = advice.finding is :too_few_readers(_) | :catching_up_too_late(_, _)
   if not (is_to_wait or is_to_add) { return }
   if advice.remedy is some(remedy) { remedy.apply(edit stream) }
-  expect stream.readers.all(reader => load_on(stream, reader.id) < stream.settings.read_rate)
+  expect loads(stream).all(load => load < stream.settings.read_rate)
 }
 
-// Three readers have fallen behind during a long surge, which has just ended.
-fn after_surge(seconds: Size) -> Stream {
-  var stream = Command.set_retention(300).tried_on(settled(3))
-  Command.set_traffic(180).apply(edit stream)
-  stream.run(seconds)
-  Command.set_traffic(100).tried_on(stream)
-}
-
-// Runs for the whole 15 minutes, with none of the advice's shortcuts.
-fn lost_with(stream: Stream, new_readers: Size) -> Int {
-  var later = pressed(copy stream, new_readers)
-  later.run(900)
-  later.lost() - stream.lost()
+fn lost_if_kept_longer(stream: Stream) -> Int {
+  lost_later(Command.set_retention(300).tried_on(copy stream))
 }
 
 test "readers are advised after a surge, if those that there are would catch up too late" {
   stream = after_surge(700)
-  expect List.filled_by(5, count => lost_with(stream, count)) == [4600, 4600, 4600, 0, 0]
+  expect List.filled_by(5, count => lost_later(stream, new_readers: count))
+    == [4600, 4600, 4600, 0, 0]
   expect advice_for(stream)
     == Advice { finding: :catching_up_too_late(4600, 0), remedy: :add_readers(3) }
 }
@@ -101,9 +88,8 @@ test "they're advised even if they can't save every message" {
   // P3, P4 and P5 pause for 3 seconds as they move. P4 and P5 have no time left, and lose what the
   // surge sent them.
   stream = after_surge(1500)
-  finding = advice_for(stream).finding
-  expect finding == :catching_up_too_late(19_200, 3 * (72 + 64))
-  expect explanation.explain(finding, stream, Forecast(stream)).detail.ends_with(" 408 would.")
+  expect advice_for(stream).finding == :catching_up_too_late(19_200, 3 * (72 + 64))
+  expect words_for(stream).detail.ends_with(" 408 would.")
 }
 
 test "after any surge, following the advice leaves nothing that more readers would save" (
@@ -115,14 +101,14 @@ test "after any surge, following the advice leaves nothing that more readers wou
   var advice = advice_for(stream), clicks = 0
   while advice.remedy is some(remedy) {
     if advice.finding is :catching_up_too_late(lost, lost_with_more) {
-      losses = List.filled_by(10, count => lost_with(stream, count))
+      losses = List.filled_by(10, count => lost_later(stream, new_readers: count))
       expect lost == losses[0] and lost_with_more == losses.min()
       expect remedy is :add_readers(count) and count == losses.find(lost_with_more)
-      expect lost_with(Command.set_retention(300).tried_on(copy stream), 0) > 0
+      expect lost_if_kept_longer(stream) > 0
     }
 
     remedy.apply(edit stream)
-    if remedy is :set_retention(_) { expect lost_with(stream, 0) == 0 }
+    if remedy is :set_retention(_) { expect lost_later(stream) == 0 }
     advice = advice_for(stream)
     clicks += 1
     expect clicks <= 20
@@ -135,7 +121,8 @@ test "after any surge, following the advice leaves nothing that more readers wou
     return
   }
 
-  expect List.filled_by(10, count => lost_with(stream, count)).min() == lost_with(stream, 0)
+  expect List.filled_by(10, count => lost_later(stream, new_readers: count)).min()
+    == lost_later(stream)
 }
 
 test "keeping messages longer is advised only if it saves them all" {
@@ -153,18 +140,8 @@ test "the advice goes as far as the eighth partition, and asks for a rate above 
   expect after(6, [:set_traffic(250), :set_read_rate(20)]).remedy == :set_read_rate(120)
 }
 
-fn backlogs(stream: Stream) -> List<Int> { stream.partitions.map(lane => lane.backlog()) }
-
-fn words_for(stream: Stream) -> explanation.Explanation {
-  explanation.explain(advice_for(stream).finding, stream, Forecast(stream))
-}
-
 // Free play, 10 seconds after a reader was added. P0 and P3 have their own readers.
-fn four_readers() -> Stream {
-  var stream = Command.add_readers(1).tried_on(Lesson.free_play.opening().stream)
-  stream.run(10)
-  stream
-}
+fn four_readers() -> Stream { opened(:free_play, [:add_readers(1)], 10) }
 
 fn after_flood(take stream: Stream, senders: [Key], seconds: Size) -> Stream {
   for sender in senders { Command.flood(sender, true).apply(edit stream) }
@@ -193,7 +170,8 @@ test "a backlog that's in several places calls for no readers if they'd save not
   var stream = after_flood(Command.set_retention(300).tried_on(four_readers()), [:acme], 900)
   for index in [1, 2] { stream.rewind(max_retention, only: index) }
   expect backlogs(stream)[0] == 48_000 and stream.backlog() == 70_800
-  expect List.filled_by(7, count => lost_with(stream, count)) == List.filled(7, 18_000)
+  expect List.filled_by(7, count => lost_later(stream, new_readers: count))
+    == List.filled(7, 18_000)
   expect advice_for(stream) == Advice { finding: :one_partition_behind(0) }
 }
 
@@ -206,16 +184,14 @@ test "a reader that would sit idle isn't advised, even if its joining would spar
 
   // Every partition is paused, and will be again when reader 7 times out. A join would drop it now.
   expect backlogs(stream)[0] == 48_000 and stream.backlog() == 70_800
-  expect lost_with(stream, 0) - lost_with(stream, 1) == 3 * 100
+  expect lost_later(stream) - lost_later(stream, new_readers: 1) == 3 * 100
   expect advice_for(stream) == Advice { finding: :one_partition_behind(0) }
 }
 
 test "a reader is advised if it saves the partition that has just under half of the backlog" {
-  var stream = Command.set_flood_rate(50).tried_on(Lesson.hot_key.opening().stream)
-  Command.flood(:birch, true).apply(edit stream)
-  stream.run(600)
+  var stream = opened(:hot_key, [:set_flood_rate(50), :flood(:birch, true)], 600)
   stream.add_readers(1)
-  expect backlogs(stream) == [10_800, 9840, 0, 0, 0, 0] and lost_with(stream, 0) == 19_800
+  expect backlogs(stream) == [10_800, 9840, 0, 0, 0, 0] and lost_later(stream) == 19_800
   expect advice_for(stream) == Advice { finding: :too_few_readers(2), remedy: :add_readers(1) }
   expect words_for(stream).title == "More readers will help"
   expect words_for(stream).detail
@@ -223,7 +199,7 @@ test "a reader is advised if it saves the partition that has just under half of 
 
   stream.add_readers(1)
   expect advice_for(stream) == Advice { finding: :one_partition_behind(0) }
-  expect lost_with(stream, 0) == 0
+  expect lost_later(stream) == 0
 }
 
 test "a reader is advised if two floods have ended, and it saves some of the smaller backlog" {
@@ -246,8 +222,7 @@ fn after_two_floods(seed: u32) -> Stream {
   stream.settings.pauses_all = rng.below(4) == 0
   stream.add_readers(stream.partitions.size / 2 + 1)
   (alone, sharing) = (keys_read(stream, among: 1), keys_read(stream, among: 2))
-  busiest = stream.indexes().map(index => stream.inflow(index)).max() else 0
-  stream.settings.read_rate = busiest + 1 + rng.below(60)
+  stream.settings.read_rate = busiest_inflow(stream) + 1 + rng.below(60)
   stream.traffic.flood_rate = 50 + rng.below(350)
   Command.flood(alone[rng.below(alone.size)], true).apply(edit stream)
   stream.run(rng.below(100))
@@ -271,13 +246,12 @@ fn advice_by_the_rule(stream: Stream) -> Advice? {
   index = try backlogs(stream).find_where(backlog => 2 * backlog > stream.backlog())
   reader = try stream.partitions[index].reader
   if stream.held_by(reader).size > 1 { return none }
-  losses = List.filled_by(6, count => lost_with(stream, count))
+  losses = List.filled_by(6, count => lost_later(stream, new_readers: count))
   least = try losses.min()
   full = full_reader(stream)
   finding = Finding.one_partition_behind(index)
-  keep_longer = Command.set_retention(300)
-  if losses[0] > 0 and full is none and lost_with(keep_longer.tried_on(copy stream), 0) == 0 {
-    return Advice { finding, remedy: keep_longer }
+  if losses[0] > 0 and full is none and lost_if_kept_longer(stream) == 0 {
+    return Advice { finding, remedy: :set_retention(300) }
   }
 
   if 4 * backlogs(stream)[index] > 3 * stream.backlog() or least == losses[0] {
@@ -313,26 +287,23 @@ test "skipped messages don't take away the advice that saves the rest, in place 
   stream.skip(only: 0)
   expect advice_for(stream).remedy == :set_retention(300)
   expect words_for(stream).detail.ends_with(" Skipping left 3,600 messages to expire unread.")
-  expect stream.lost() + lost_with(Command.set_retention(300).tried_on(stream), 0) == 3600
+  expect stream.lost() + lost_if_kept_longer(stream) == 3600
 }
 
 test "nor do a few of them take it from a partition that has its own reader" {
-  var stream = Command.add_readers(1).tried_on(Lesson.hot_key.opening().stream)
-  stream = after_flood(stream, [:acme], 240)
+  var stream = after_flood(opened(:hot_key, [:add_readers(1)]), [:acme], 240)
   stream.rewind(10, only: 1)
   stream.run(1)
   stream.skip(only: 1)
-  expect stream.lost() == 540 and stream.lost() + lost_with(stream, 0) == 7712
+  expect stream.lost() == 540 and stream.lost() + lost_later(stream) == 7712
   expect advice_for(stream)
     == Advice { finding: :one_partition_behind(0), remedy: :set_retention(300) }
-  expect stream.lost() + lost_with(Command.set_retention(300).tried_on(stream), 0) == 572
+  expect stream.lost() + lost_if_kept_longer(stream) == 572
 }
 
 test "keeping messages longer isn't advised when only skipped ones are at stake" {
-  var stream = Command.flood(:acme, false).tried_on(Lesson.hot_key.opening().stream)
-  stream.skip()
-  stream.run(3)
-  expect stream.backlog() == 120 and lost_with(stream, 0) == 5280
+  stream = opened(:hot_key, [:flood(:acme, false), :skip(none)], 3)
+  expect stream.backlog() == 120 and lost_later(stream) == 5280
   expect advice_for(stream).remedy is none
 }
 
@@ -350,8 +321,7 @@ test "whatever was skipped, messages are kept longer just when that saves all th
   stream.run(seconds)
   skipped = stream.partitions[index].unread()
   stream.skip(only: index)
-  lost_if_kept = lost_with(Command.set_retention(300).tried_on(copy stream), 0)
-  saves_the_others = lost_if_kept == skipped and lost_with(stream, 0) > skipped
+  saves_the_others = lost_if_kept_longer(stream) == skipped and lost_later(stream) > skipped
   expect (advice_for(stream).remedy == :set_retention(300))
     == (saves_the_others and full_reader(stream) is none)
 }

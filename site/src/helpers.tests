@@ -1,8 +1,12 @@
 // Streams for the tests to start from, and ways to measure them.
 import random
+import ./advice { Advice }
 import ./command { Command }
+import ./explanation { Explanation }
+import ./forecast { Forecast }
+import ./lesson { Lesson }
 import ./stream { ReaderCount, Stream }
-import ./traffic { Key }
+import ./traffic { Key, Level }
 
 // Six partitions that are sent 40, 32, 44, 28, 40 and 36 a second. The readers have caught up, and
 // have just saved. With three of them, reader 1 has P0 and P3, 2 has P1 and P4, and 3 has the rest.
@@ -10,6 +14,22 @@ pub fn settled(readers: ReaderCount) -> Stream {
   var stream = Stream(6, readers)
   stream.run(30)
   stream
+}
+
+// A lesson's opening, after these commands and then this many seconds.
+pub fn opened(lesson: Lesson, commands: [Command] = [], seconds: Size = 0) -> Stream {
+  var stream = lesson.opening().stream
+  for command in commands { command.apply(edit stream) }
+  stream.run(seconds)
+  stream
+}
+
+// The readers have fallen behind in a surge, which has just ended. Messages are kept for 5:00.
+pub fn after_surge(seconds: Size, readers: ReaderCount = 3, percent: Level = 180) -> Stream {
+  var stream = Command.set_retention(300).tried_on(settled(readers))
+  Command.set_traffic(percent).apply(edit stream)
+  stream.run(seconds)
+  Command.set_traffic(100).tried_on(stream)
 }
 
 // Presses "Add reader" this many times in the same second.
@@ -49,8 +69,7 @@ pub fn after_random_surge(seed: u32) -> Stream {
   }
 
   stream.add_readers(1 + rng.below(if rng.below(4) == 0 { 10 } else { 4 }))
-  loads = stream.readers.map(reader => stream.held_by(reader.id).sum(index => stream.inflow(index)))
-  stream.settings.read_rate = ((loads.max() else 0) - 10 + rng.below(40)).clamp(20, 300)
+  stream.settings.read_rate = ((loads(stream).max() else 0) - 10 + rng.below(40)).clamp(20, 300)
   stream.traffic.percent = 100 + rng.below(100)
   stream.run(rng.below(900))
   stream.traffic.percent = 100
@@ -95,4 +114,30 @@ pub fn in_random_incident(seed: u32) -> Stream {
   }
 
   stream
+}
+
+pub fn backlogs(stream: Stream) -> List<Int> { stream.partitions.map(lane => lane.backlog()) }
+
+// Returns what each reader is sent. It does its own sum, so that it can check the program's.
+pub fn loads(stream: Stream) -> List<Int> {
+  stream.readers.map(reader => stream.held_by(reader.id).sum(index => stream.inflow(index)))
+}
+
+pub fn busiest_inflow(stream: Stream) -> Size {
+  stream.indexes().map(index => stream.inflow(index)).max() else panic("there's a partition")
+}
+
+// Returns how many more messages are lost in a whole run, with none of the forecast's shortcuts.
+pub fn lost_later(stream: Stream, new_readers: Size = 0, seconds: Size = 900) -> Int {
+  var later = pressed(copy stream, new_readers)
+  later.run(seconds)
+  later.lost() - stream.lost()
+}
+
+pub fn advice_for(stream: Stream) -> Advice {
+  advice.advise(stream, Forecast(stream).first_loss() is not none)
+}
+
+pub fn words_for(stream: Stream) -> Explanation {
+  explanation.explain(advice_for(stream).finding, stream, Forecast(stream))
 }

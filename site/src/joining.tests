@@ -1,30 +1,14 @@
 // Wherever the page offers or forecasts several new readers, it gives what as many presses give.
 import test_tabs { BrowserTab, css, role }
-import ./advice
 import ./command { Command }
-import ./forecast { Forecast, Outcome, outcomes_by_group_size }
-import ./helpers { in_random_incident, pressed }
-import ./lesson { Lesson }
+import ./forecast { Outcome, outcomes_by_group_size }
+import ./helpers { advice_for, busiest_inflow, in_random_incident, loads, opened, pressed }
 import ./stream { PartitionCount, Stream }
 import ./page_helpers { all_but_readers, countdown, flip, go_on, offered, open_lesson }
-
-fn opened(lesson: Lesson, commands: [Command]) -> Stream {
-  var stream = lesson.opening().stream
-  for command in commands { command.apply(edit stream) }
-  stream
-}
-
-fn remedy(stream: Stream) -> Command? {
-  advice.advise(stream, Forecast(stream).first_loss() is not none).remedy
-}
 
 fn backlog_in_two_minutes(take stream: Stream) -> Int {
   stream.run(120)
   stream.backlog()
-}
-
-fn loads(stream: Stream) -> List<Int> {
-  stream.readers.map(reader => advice.load_on(stream, reader.id))
 }
 
 test "the chart and the advice don't ask for more readers than it takes" {
@@ -36,7 +20,7 @@ test "the chart and the advice don't ask for more readers than it takes" {
     Outcome { readers: 6, backlog: 0, lost: 0 },
   ]
 
-  expect remedy(stream) == :add_readers(3)
+  expect advice_for(stream).remedy == :add_readers(3)
   for after in [Command.add_readers(3).tried_on(copy stream), pressed(copy stream, 3)] {
     expect loads(after) == [82, 96, 53, 85, 75] and backlog_in_two_minutes(copy after) == 1260
   }
@@ -47,7 +31,7 @@ test "the chart and the advice don't ask for more readers than it takes" {
 test "nor do they promise too much of fewer" {
   stream = opened(:free_play, [:set_traffic(130), :stop(3), :stop(2)])
   expect outcomes_by_group_size(stream)[2..6].map(outcome => outcome.backlog) == [540, 540, 540, 0]
-  expect remedy(stream) == :add_readers(5)
+  expect advice_for(stream).remedy == :add_readers(5)
   expect backlog_in_two_minutes(Command.add_readers(5).tried_on(copy stream)) == 0
   after_four = pressed(stream, 4)
   expect loads(after_four).max() == 102 and backlog_in_two_minutes(after_four) == 540
@@ -84,12 +68,11 @@ test "for an overload, the advice asks for the fewest presses that end it" (
 ) {
   set_time_limit(120s)
   var stream = pressed(Stream(partitions), readers)
-  busiest = stream.indexes().map(index => stream.inflow(index)).max() else 0
-  stream.settings.read_rate = busiest + spare
+  stream.settings.read_rate = busiest_inflow(stream) + spare
   needed = List
     .filled_by(11, times => loads(pressed(copy stream, times)))
     .find_where(after => after.max() is some(most) and most < stream.settings.read_rate)
-  expect remedy(stream)
+  expect advice_for(stream).remedy
     == if needed == 0 { none } else { needed.map(times => Command.add_readers(times)) }
 }
 

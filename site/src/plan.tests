@@ -1,5 +1,4 @@
-import ./helpers { settled }
-import ./lesson { Lesson }
+import ./helpers { opened, settled }
 
 const nothing = Allowed {
   splitting: false,
@@ -9,12 +8,10 @@ const nothing = Allowed {
   adding_readers: false,
 }
 
-fn hot_key() -> Stream { Lesson.hot_key.opening().stream }
-
 fn names(keys: [Key]) -> Text { keys.map(sender => sender.name).join(" ") }
 
 test "with every switch off, the only plan is to change nothing" {
-  stream = hot_key()
+  stream = opened(:hot_key)
   expect layouts(stream, nothing) == [Plan(stream).layout]
   expect read_rates(stream, nothing) == [100] and retentions(stream, nothing) == [120]
   expect Plan(stream).commands(stream).is_empty()
@@ -22,7 +19,7 @@ test "with every switch off, the only plan is to change nothing" {
 
 test "with every switch on, each change goes up to its limit" {
   // Split or not, with up to 3 new readers for 6 partitions, 4 for 7, and 5 for 8.
-  var stream = hot_key()
+  var stream = opened(:hot_key)
   expect layouts(stream, Allowed {}).size == 2 * (4 + 5 + 6)
   expect retentions(stream, Allowed {}) == [120, 300]
   stream.settings.read_rate = 270
@@ -61,7 +58,7 @@ const everything = Plan {
 }
 
 test "a plan's changes are made in order, on the keys that were overloaded before any of them" {
-  stream = Command.flood(:juno, true).tried_on(hot_key())
+  stream = opened(:hot_key, [:flood(:juno, true)])
   expect everything.commands(stream) == [
     :split(:acme, true),
     :split(:juno, true),
@@ -77,7 +74,7 @@ test "a plan's changes are made in order, on the keys that were overloaded befor
 }
 
 test "a key that's split, now or by the plan, isn't said to move" {
-  stream = Command.split(:kite, true).tried_on(Command.flood(:juno, true).tried_on(hot_key()))
+  stream = opened(:hot_key, [:flood(:juno, true), :split(:kite, true)])
   expect names(everything.keys_split(stream)) == "acme juno"
   expect names(everything.keys_moved(stream)) == "grove harbor iris lumen"
 }

@@ -2,16 +2,8 @@ import ./advice
 import ./command { Command }
 import ./explanation
 import ./forecast { Figures, figures_at }
-import ./helpers { in_random_incident, pressed }
-import ./lesson { Lesson }
+import ./helpers { in_random_incident, opened, pressed }
 import ./traffic { Key }
-
-fn opened(lesson: Lesson, commands: [Command] = [], seconds: Size = 0) -> Stream {
-  var stream = lesson.opening().stream
-  for command in commands { command.apply(edit stream) }
-  stream.run(seconds)
-  stream
-}
 
 fn after_outage(seconds: Size) -> Stream {
   opened(:free_play, [:kill(1), :kill(2), :kill(3)], seconds)

@@ -1,6 +1,4 @@
-import ./helpers { settled }
-
-fn backlogs(stream: Stream) -> List<Int> { stream.partitions.map(lane => Int(lane.backlog())) }
+import ./helpers { backlogs, settled }
 
 expect settled(3).backlog() == 0
 

@@ -1,7 +1,7 @@
 import random
 import ./advice
 import ./command { Command }
-import ./helpers { Wait, in_random_incident, played, settled }
+import ./helpers { Wait, in_random_incident, loads, played, settled }
 import ./reading
 
 // Gives a trial's answer by running the stream itself, all the way to the deadline.
@@ -32,7 +32,7 @@ fn expect_to_match(stream: Stream, spare: Size, retention: Retention) {
   trial = Trial(copy stream)
   var calm = copy stream
   calm.run(6)
-  heaviest = calm.readers.map(reader => advice.load_on(calm, reader.id)).max() else 0
+  heaviest = loads(calm).max() else 0
   read_rate = (heaviest + spare).clamp(20, 300)
   real = on_the_stream(copy stream, read_rate, retention, 900)
   skipped_lost = trial.skipped_lost(retention, 900)
