@@ -84,7 +84,7 @@ test "readers are advised after a surge, if those that there are would catch up 
 
 expect advice_for(after_surge(500)) == Advice { finding: :catching_up }
 
-test "they're advised even if they can't save every message" {
+test "readers are advised after a surge even if they can't save every message" {
   // P3, P4 and P5 pause for 3 seconds as they move. P4 and P5 have no time left, and lose what the
   // surge sent them.
   stream = after_surge(1500)
@@ -125,7 +125,7 @@ test "after any surge, following the advice leaves nothing that more readers wou
     == lost_later(stream)
 }
 
-test "keeping messages longer is advised only if it saves them all" {
+test "with nothing skipped, keeping messages longer is advised only if it saves them all" {
   expect advice_for(Command.set_retention(200).tried_on(after_surge(500))).remedy
     == :set_retention(300)
   expect advice_for(Command.set_retention(200).tried_on(after_surge(700))).remedy == :add_readers(3)
@@ -280,7 +280,7 @@ test "however two partitions share a backlog, the advice is what the rule and wh
   expect advice_for(stream) == expected
 }
 
-test "skipped messages don't take away the advice that saves the rest, in place of readers" {
+test "after a skip, messages are still kept longer, in place of readers, to save the rest" {
   var stream = Command.set_traffic(300).tried_on(four_readers())
   stream.run(180)
   Command.set_traffic(100).apply(edit stream)
@@ -290,7 +290,7 @@ test "skipped messages don't take away the advice that saves the rest, in place 
   expect stream.lost() + lost_if_kept_longer(stream) == 3600
 }
 
-test "nor do a few of them take it from a partition that has its own reader" {
+test "a few skipped messages don't stop a partition with its own reader being kept for longer" {
   var stream = after_flood(opened(:hot_key, [:add_readers(1)]), [:acme], 240)
   stream.rewind(10, only: 1)
   stream.run(1)
@@ -307,11 +307,11 @@ test "keeping messages longer isn't advised when only skipped ones are at stake"
   expect advice_for(stream).remedy is none
 }
 
-type Lane = Int where 0 <= it <= 7
+type AnyPartition = Int where 0 <= it <= 7
 
 test "whatever was skipped, messages are kept longer just when that saves all the others" (
   seed: u32,
-  chosen: Lane,
+  chosen: AnyPartition,
   seconds: Wait,
 ) {
   set_time_limit(120s)

@@ -18,7 +18,7 @@ test "the clock runs, speeds up, pauses and steps" {
   expect clock(tab) == "3:07"
 }
 
-test "a presenter can drive it from the keyboard" {
+test "a presenter can drive the page from the keyboard" {
   tab = open_tab("/")
   for key in ["p", "n", "a", "s"] { tab.press(key) }
   wait(2s)

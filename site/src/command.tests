@@ -191,7 +191,9 @@ test "the whole stream matches a model that follows every message" (
   expect_to_match_the_model(partition_count, session)
 }
 
-test "so it does when skips, rewinds and handovers come close together" (seed: u32) {
+test "the stream matches the model when skips, rewinds and handovers come close together" (
+  seed: u32,
+) {
   set_time_limit(120s)
   var rng = random.new(seed), session: List<(Command, Wait)> = [(:flood(:acme, true), 10)]
   for _ in 0..12 {

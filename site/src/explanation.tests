@@ -18,13 +18,13 @@ fn count_after(text: Str, words: Str) -> Int? {
   if word == "none" { 0 } else { word.replace(",", "").to_int() }
 }
 
-type FewReaders = Int where 1 <= it <= 3
-type SpareRate = Int where 1 <= it <= 12
+type UpToThreeReaders = Int where 1 <= it <= 3
+type SlimSpareRate = Int where 1 <= it <= 12
 type SurgeMinutes = Int where 4 <= it <= 12
 
 test "each loss that the advice foretells is what's lost in the time that it speaks of" (
-  readers: FewReaders,
-  spare: SpareRate,
+  readers: UpToThreeReaders,
+  spare: SlimSpareRate,
   surge: SurgeMinutes,
 ) {
   set_time_limit(120s)
@@ -53,14 +53,14 @@ test "a loss in another partition isn't put down to the one that has most of the
       + " unread, first in P0."
 }
 
-type SomeReaders = Int where 1 <= it <= 6
+type UpToSixReaders = Int where 1 <= it <= 6
 type SlowRate = Int where 40 <= it <= 90
-type Lane = Int where 0 <= it <= 5
+type SettledPartition = Int where 0 <= it <= 5
 
 test "whatever else it says, the advice tells of an overload, and of where a loss will be" (
-  readers: SomeReaders,
+  readers: UpToSixReaders,
   rate: SlowRate,
-  rewound: Lane,
+  rewound: SettledPartition,
 ) {
   set_time_limit(120s)
   var stream = settled(readers)

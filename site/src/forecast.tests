@@ -44,7 +44,7 @@ test "each countdown ends at the very second of the loss" (session: List<(Comman
   expect_forecast_to_come_true(played(session))
 }
 
-test "so does one that follows a long surge" (seed: u32) {
+test "after a long surge, each countdown ends at the very second of the loss" (seed: u32) {
   set_time_limit(120s)
   expect_forecast_to_come_true(after_random_surge(seed))
 }

@@ -28,7 +28,7 @@ test "the chart and the advice don't ask for more readers than it takes" {
   expect backlog_in_two_minutes(pressed(stream, 4)) == 0
 }
 
-test "nor do they promise too much of fewer" {
+test "the chart and the advice don't promise too much of too few readers" {
   stream = opened(:free_play, [:set_traffic(130), :stop(3), :stop(2)])
   expect outcomes_by_group_size(stream)[2..6].map(outcome => outcome.backlog) == [540, 540, 540, 0]
   expect advice_for(stream).remedy == :add_readers(5)
@@ -37,7 +37,7 @@ test "nor do they promise too much of fewer" {
   expect loads(after_four).max() == 102 and backlog_in_two_minutes(after_four) == 540
 }
 
-type FewReaders = Int where 0 <= it <= 4
+type StartingReaders = Int where 0 <= it <= 4
 type SpareRate = Int where 1 <= it <= 60
 
 // The advice's button, a lesson's and a plan all add their readers by this command.
@@ -63,7 +63,7 @@ test "each column for more readers comes true by pressing up to it" (seed: u32) 
 
 test "for an overload, the advice asks for the fewest presses that end it" (
   partitions: PartitionCount,
-  readers: FewReaders,
+  readers: StartingReaders,
   spare: SpareRate,
 ) {
   set_time_limit(120s)
@@ -76,12 +76,12 @@ test "for an overload, the advice asks for the fewest presses that end it" (
     == if needed == 0 { none } else { needed.map(times => Command.add_readers(times)) }
 }
 
-type SeveralReaders = Int where 2 <= it <= 4
+type NewReaders = Int where 2 <= it <= 4
 
 test "after several join, the log ends with each partition that moved, even as the stream grew" (
   seed: u32,
   partitions: PartitionCount,
-  count: SeveralReaders,
+  count: NewReaders,
 ) {
   set_time_limit(120s)
   before = in_random_incident(seed)

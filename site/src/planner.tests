@@ -161,7 +161,7 @@ test "a plan that grows names the keys that move" {
   expect offered(tab) == ["Read 160 a second", "2:20", "0"]
 }
 
-test "after an outage, it names a deadline that could be met, and counts what's lost" {
+test "after an outage, the planner names a deadline that could be met, and counts the loss" {
   set_time_limit(240s)
   tab = open_lesson("Free play")
   for reader in 1..=3 { tab.click("Kill reader {reader}") }

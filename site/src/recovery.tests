@@ -1,6 +1,5 @@
 import ./advice
 import ./command { Command }
-import ./explanation
 import ./forecast { Figures, figures_at }
 import ./helpers { in_random_incident, opened, pressed }
 import ./traffic { Key }
@@ -153,7 +152,8 @@ test "the most plans that the page allows are all tried, on the longest backlog"
   expect offered.changes[..2] == [:set_read_rate(300), :set_retention(300)] and offered.lost > 0
 }
 
-// What follows is a slow model, from the ticket's words. It runs every plan on the stream itself.
+// What follows is a slow model of the planner, as README.md describes it under "Planning a
+// recovery". It runs every plan on the stream itself.
 data Mix { rate: Int, splits: Bool, partitions: Size, readers: Size, keeps: Bool }
 
 // Lists the mixes in the order that ties are settled.
@@ -247,13 +247,12 @@ test "the answer is the one that running every plan on the stream would give" (
 
 type FloodSeconds = Int where 150 <= it <= 400
 
-test "when nothing needs to change, no change that the planner speaks of would lose fewer" (
+test "when nothing needs to change, no allowed change that meets the deadline would lose fewer" (
   seconds: FloodSeconds,
   allowed: Allowed,
 ) {
   set_time_limit(120s)
   stream = Command.flood(:acme, false).tried_on(opened(:hot_key, [:add_readers(1)], seconds))
-  speaks_of_all = not explanation.why_no_change.contains("change that meets it")
   for deadline in Deadline.all {
     if answer(stream, allowed, deadline) != :best(Plan(stream)) { continue }
     lost = figures_at(stream, deadline.seconds).lost
@@ -261,7 +260,7 @@ test "when nothing needs to change, no change that the planner speaks of would l
     for mix in every_mix(stream, allowed) {
       var later = mix.made_on(stream)
       later.run(deadline.seconds)
-      if speaks_of_all or has_recovered(later) { expect later.lost() - stream.lost() >= lost }
+      if has_recovered(later) { expect later.lost() - stream.lost() >= lost }
     }
   }
 }
