@@ -84,3 +84,28 @@ test "a column's tooltip outlasts the clock's keys, until Escape or it's left" w
   if by_pointer { tab.hover(css("h1")) } else { tab.focus("Keys") }
   expect not tab.is_visible(role(:tooltip))
 }
+
+test "a press closes a column's tooltip, and the next column opens its own" with test_tabs {
+  tab = open_paused()
+  tab.hover(css(".now"))
+  wait(1s)
+  expect tab.texts(role(:tooltip)) == ["15,840 waiting, 0 lost"]
+  tab.pointer_down()
+  tab.pointer_up()
+  expect not tab.is_visible(role(:tooltip))
+  tab.hover(css(".outcomes li:nth-child(2)"))
+  wait(1s)
+  expect tab.texts(role(:tooltip)) == ["21,312 waiting, 852 lost"]
+}
+
+test "a scroll closes a tooltip that the keyboard opened" with test_tabs {
+  set_time_limit(120s)
+  tab = open_paused()
+  tab.resize(1280, 1000)
+  tab.focus(css(".now"))
+  wait(1s)
+  expect tab.texts(role(:tooltip)) == ["15,840 waiting, 0 lost"]
+  tab.scroll_by(css(".board"), 0.0, 50.0)
+  wait(1s)
+  expect not tab.is_visible(role(:tooltip)) and tab.is_focused(css(".now"))
+}

@@ -169,6 +169,23 @@ test "however a table is sorted, the pointer holds its rows' order, and nothing 
   expect rows(tab) == rows(untouched)
 }
 
+test "a row's open menu holds the rows too, so that it rewinds the partition it was opened for" {
+  set_time_limit(120s)
+  tab = open_sorted("one", "Positions", "Sent")
+  tab.click("Play")
+  tab.click("Rewind P4")
+  tab.hover("By 30 seconds")
+  wait(5s)
+  expect clock(tab) == "3:05" and order(tab) == ["P3", "P1", "P5", "P4", "P2", "P0"]
+  expect tab.texts(css("tbody td:nth-child(5)"))[3..5] == ["9,400", "8,140"]
+  tab.pointer_down()
+  tab.pointer_up()
+  expect latest(tab) == "3:05 A rewind put 1,540 messages back into the backlog."
+  expect lane_backlogs(tab)[4] == "3,400"
+  tab.hover("Positions")
+  expect order(tab) == ["P3", "P1", "P5", "P2", "P4", "P0"]
+}
+
 test "a tap splits the key that the finger came down on" {
   set_time_limit(120s)
   tab = open_blank_tab()

@@ -4,7 +4,10 @@ import ./command { Command }
 import ./forecast { Outcome, outcomes_by_group_size }
 import ./helpers { advice_for, busiest_inflow, in_random_incident, loads, opened, pressed }
 import ./stream { PartitionCount, Stream }
-import ./page_helpers { all_but_readers, countdown, flip, go_on, offered, open_lesson }
+import ./page_helpers {
+  all_but_readers, countdown, flip, go_on, lane_backlogs, latest, offered, open_lesson, step,
+  totals,
+}
 
 fn backlog_in_two_minutes(take stream: Stream) -> Int {
   stream.run(120)
@@ -140,4 +143,29 @@ test "a lesson's button is as many presses, but a press has its own line" with t
     for _ in 3..readers.size { tab.click("Add reader") }
     expect tab.texts(css(".who")) == readers and tab.has_text(css(".latest"), "3:00 A rebalance ")
   }
+}
+
+test "a total can come to nothing, and a plan's counts the stream's growth" with test_tabs {
+  tab = open_lesson("Too few partitions")
+  go_on(tab)
+  expect latest(tab) == "3:00 In all, 3 rebalances gave nobody a new partition."
+  for button in ["Start over", "Plan a recovery", "2:00", "Apply plan", "Log"] { tab.click(button) }
+  expect latest(tab)
+    == "3:00 In all, 4 rebalances moved P3 to reader 4, P4 to reader 5, P5 to reader 6, and paused"
+      + " 3 partitions."
+  log = tab.texts(css(".log li"))
+  expect log.size == 9
+  expect log[8] == "3:00 The stream grew to 6 partitions, so some keys have moved."
+}
+
+test "when rebalances pause every partition, the total counts each pause once" with test_tabs {
+  tab = open_lesson("Too few readers")
+  tab.click("A rebalance pauses every partition")
+  tab.click(css(".verdict button", text: "Add 3 readers"))
+  expect latest(tab)
+    == "3:00 In all, 3 rebalances moved P3 to reader 4, P4 to reader 5, P5 to reader 6, and paused"
+      + " 6 partitions."
+  step(tab, 3)
+  expect lane_backlogs(tab) == ["1,413", "591", "1,914", "147", "1,536", "1,032"]
+  expect totals(tab)[3] == "3"
 }

@@ -228,6 +228,25 @@ test "a plan can split several keys, and take the whole of its deadline" {
   expect unchanged(tab) == ["137,700", "9,300"]
 }
 
+test "two floods that the advice has no button for still have a plan" {
+  set_time_limit(120s)
+  tab = open_paused()
+  tab.type("A flood adds", "400")
+  tab.click("Flood birch")
+  expect tab.texts(css("td:has(.badge)")) == ["acme overloaded", "birch overloaded"]
+  expect verdict(tab) == ["The readers are too slow. More of them won't clear this"]
+  tab.click("Plan a recovery")
+  expect offered(tab) == [
+    "Split the key acme",
+    "Split the key birch",
+    "Read 150 a second",
+    "Grow to 8 partitions",
+    "Add 5 readers",
+    "3:50",
+    "0",
+  ]
+}
+
 test "a plan leaves the script even if it's the lesson's next step, and a playing clock plays on" {
   tab = open_lesson("Too few readers")
   tab.click("Play")

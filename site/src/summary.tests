@@ -1,6 +1,6 @@
 import test_tabs { BrowserTab, css, open_tab, role, wait }
 import ./page_helpers {
-  backlog, countdown, lane_backlogs, lost, open_lesson, open_paused, step, totals, verdict,
+  backlog, countdown, lane_backlogs, latest, lost, open_lesson, open_paused, step, totals, verdict,
 }
 
 with test_tabs
@@ -123,4 +123,33 @@ test "a second countdown doesn't skip its last second" {
   expect countdown(tab) == "0:01" and lost(tab) == lost_before
   step(tab, 1)
   expect countdown(tab) == "0:00" and lost(tab) != lost_before
+}
+
+test "a key whose split is switched off floods its own partition again" {
+  tab = open_paused()
+  tab.click("Split acme")
+  step(tab, 10)
+  tab.click("Split acme")
+  expect tab.texts(css(".inflow")) == ["160/s", "32/s", "44/s", "28/s", "40/s", "36/s"]
+  expect lane_backlogs(tab) == ["5,180", "60", "180", "20", "140", "100"]
+  expect countdown(tab) == "2:40" and verdict(tab)[1..] == ["Split the key acme"]
+}
+
+test "the advice counts the readers that have no partition" {
+  tab = open_lesson("Rewind")
+  expect tab.texts(css(".verdict p"))
+    == ["Every message is read as it arrives. There's no partition left for 1 reader."]
+  tab.click("Add reader")
+  expect tab.texts(css(".verdict p"))
+    == ["Every message is read as it arrives. There's no partition left for 2 readers."]
+  expect latest(tab) == "3:00 A rebalance gave nobody a new partition."
+}
+
+test "once every reader is stopped, the advice asks for enough new ones" {
+  tab = open_lesson("Free play")
+  for id in 1..=3 { tab.click("Stop reader {id}") }
+  tab.click("Log")
+  log = tab.texts(css(".log li"))
+  expect log.size == 6 and log[5] == "3:00 Reader 1 saved its positions and left."
+  expect verdict(tab) == ["Nobody is reading", "Add 3 readers"] and countdown(tab) == "2:01"
 }
