@@ -3,21 +3,21 @@ import ./assignment
 import ./happening { Move, Rebalance }
 import ./partition { Partition, ReaderId, have_same_messages }
 
-// Every partition that changed hands between two moments starts again from its saved position, or
-// from the oldest message if the saved one has expired.
-pub spec fn new_readers_start_from_saved(before: [Partition], after: [Partition]) -> Bool {
-  every index in 0..after.size {
-    lane = after[index]
-    (index < before.size and lane.reader == before[index].reader)
-      or lane.position == max(lane.saved, lane.oldest)
-  }
-}
-
+// This is the rule for where a new reader starts: from the last save, or from the oldest message if
+// that has expired. The last save is the place that the last reader had reached, if it could save.
 // Both positions are judged by the partition as it `was`, so a handover can't move the saved one to
-// suit itself. The only save that's allowed is of the place that the last reader had reached.
-pub spec fn is_handed_over(was: Partition, now: Partition, could_save: Bool) -> Bool {
+// suit itself.
+pub spec fn is_handed_over(
+  was: Partition,
+  now: Partition,
+  could_save: Bool,
+  rebalances: Int,
+) -> Bool {
   last_saved = if could_save { was.position } else { was.saved }
-  now.saved == last_saved and now.position == max(last_saved, was.oldest)
+
+  // A reader that passes the partition on in the same second saves the place that it was given.
+  now.position == max(last_saved, was.oldest)
+    and (now.saved == last_saved or (rebalances > 1 and now.saved == now.position))
 }
 
 // Shares the partitions among `members`. A reader that's able to saves before it lets go of a
@@ -31,12 +31,12 @@ pub fn rebalance(
   proved require assignment.are_distinct(members)
   claim partitions.size == old partitions.size
   claim have_same_messages(old partitions, partitions)
-  claim new_readers_start_from_saved(old partitions, partitions)
 
   // A partition is either left alone or handed over, and nobody saves on a dead reader's behalf.
   claim every index, now in partitions {
     was = (old partitions)[index]
-    identical(now, was) or is_handed_over(was, now, was.reader is some(id) and able_to_save.has(id))
+    could_save = was.reader is some(id) and able_to_save.has(id)
+    identical(now, was) or is_handed_over(was, now, could_save, rebalances: 1)
   }
 
   claim partitions.map(lane => lane.reader)

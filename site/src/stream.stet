@@ -7,7 +7,7 @@ import ./assignment
 import ./happening { Entry, Happening, Move, Rebalance }
 import ./partition { Partition, ReaderId, have_same_messages }
 import ./reading { has_caught_up, waiting_for }
-import ./rebalancing { is_handed_over, new_readers_start_from_saved }
+import ./rebalancing { is_handed_over }
 import ./settings { Settings }
 import ./traffic { Batch, Traffic }
 import ./unread

@@ -26,7 +26,6 @@ pub fn Stream.run(edit self, seconds: Size) {
 fn Stream.run_one_second(edit self, arrivals: [Batch]) {
   proved require arrivals.size == @partitions.size
   claim @second == old @second + 1 and @partitions.size == old @partitions.size
-  claim new_readers_start_from_saved(old @partitions, @partitions)
   claim every index, now in @partitions {
     now.is_a_second_older((old @partitions)[index], arrivals[index], old @settings.retention)
   }
@@ -52,7 +51,12 @@ fn Stream.run_one_second(edit self, arrivals: [Batch]) {
     }
   }
 
-  // It's dropped when its time is up, and a living one never is.
+  // Whoever then takes over starts from what was saved, or from the oldest message.
+  claim every index, now in @partitions {
+    now.reader == (old @partitions)[index].reader or now.position == max(now.saved, now.oldest)
+  }
+
+  // A dead reader is dropped when its time is up, and a living one never is.
   claim every reader in old @readers {
     if reader.is_alive() { @readers.has(reader) }
   }

@@ -1,35 +1,23 @@
 // Changes to the group: readers that join, stop or are killed, and new partitions to share out.
 part of stream
 
-// Each partition is untouched, or restarts from the last save: the one that a living reader makes
-// as it lets go, or else the one from `before`. A new partition starts from its first message.
-spec fn Stream.resumes_from_last_saves(self, before: Stream) -> Bool {
+// Since `before`, each partition is untouched or has been handed over by the rule. A new partition
+// starts from its first message.
+spec fn Stream.resumes_from_last_saves(self, before: Stream, rebalances: Int) -> Bool {
   every index, now in @partitions {
     if before.partitions.get(index) is some(was) {
-      identical(now, was) or is_handed_over(was, now, has_living_reader(was, before.readers))
+      could_save = has_living_reader(was, before.readers)
+      identical(now, was) or is_handed_over(was, now, could_save, rebalances)
     } else {
       now.saved == 0 and now.position == 0
     }
   }
 }
 
-// The same goes for several handovers in one second, except that a reader that passes a partition
-// on saves the place that it was given.
-spec fn Stream.passes_on_last_saves(self, before: Stream) -> Bool {
-  @partitions.size == before.partitions.size and every index, now in @partitions {
-    was = before.partitions[index]
-    last_saved = if has_living_reader(was, before.readers) { was.position } else { was.saved }
-    identical(now, was)
-      or (now.position == max(last_saved, was.oldest)
-        and (now.saved == last_saved or now.saved == now.position))
-  }
-}
-
 // Adds readers, as many as there's room for, just as that many presses of "Add reader" would.
 pub fn Stream.add_readers(edit self, count: Size) {
-  claim new_readers_start_from_saved(old @partitions, @partitions)
-  claim @passes_on_last_saves(old self)
-  claim if count <= 1 { @resumes_from_last_saves(old self) }
+  claim @resumes_from_last_saves(old self, rebalances: count)
+  claim @partitions.size == old @partitions.size
   claim if count > 0 and old @living_readers().size < max_readers {
     @readers.size == min(old @living_readers().size + count, max_readers)
   }
@@ -43,8 +31,8 @@ pub fn Stream.add_readers(edit self, count: Size) {
       }
     }
 
-    invariant @next_id >= old @next_id and @passes_on_last_saves(old self)
-    invariant if joined <= 1 { @resumes_from_last_saves(old self) }
+    invariant @next_id >= old @next_id and @partitions.size == old @partitions.size
+    invariant @resumes_from_last_saves(old self, rebalances: joined)
 
     @add_reader()
   }
@@ -52,8 +40,7 @@ pub fn Stream.add_readers(edit self, count: Size) {
 
 fn Stream.add_reader(edit self) {
   require @living_readers().size < max_readers
-  claim new_readers_start_from_saved(old @partitions, @partitions)
-  claim @resumes_from_last_saves(old self)
+  claim @resumes_from_last_saves(old self, rebalances: 1)
   claim @readers.size == old @living_readers().size + 1 and @next_id == old @next_id + 1
   claim every reader in @readers {
     reader.is_alive() and (reader.id == old @next_id or (old @readers).has(reader))
@@ -65,8 +52,7 @@ fn Stream.add_reader(edit self) {
 
 // Shuts a reader down cleanly. It saves its positions and says that it's leaving.
 pub fn Stream.stop(edit self, id: ReaderId) {
-  claim new_readers_start_from_saved(old @partitions, @partitions)
-  claim @resumes_from_last_saves(old self)
+  claim @resumes_from_last_saves(old self, rebalances: 1)
   claim every reader in @readers { reader.id != id or not reader.is_alive() }
 
   if not @living_readers().any(reader => reader.id == id) { return }
@@ -108,8 +94,7 @@ pub fn Stream.kill(edit self, id: ReaderId) {
 
 // Adds partitions. New messages are routed afresh, and the old ones stay where they are.
 pub fn Stream.grow_to(edit self, partition_count: Size) {
-  claim new_readers_start_from_saved(old @partitions, @partitions)
-  claim @resumes_from_last_saves(old self)
+  claim @resumes_from_last_saves(old self, rebalances: 1)
 
   if not @partitions.size < partition_count <= max_partitions { return }
   @note(:grew(partition_count))
@@ -126,8 +111,7 @@ fn Stream.regroup(
 ) {
   require not has_newcomer or @living_readers().size < max_readers
   require @partitions.size + new_partitions <= max_partitions
-  claim new_readers_start_from_saved(old @partitions, @partitions)
-  claim @resumes_from_last_saves(old self)
+  claim @resumes_from_last_saves(old self, rebalances: 1)
   claim @partitions.size == old @partitions.size + new_partitions
   claim assignment.is_best_after(
     (old @partitions).map(lane => lane.reader) + List.filled(new_partitions, none),
