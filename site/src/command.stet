@@ -51,6 +51,25 @@ pub fn Command.tried_on(self, take stream: Stream) -> Stream {
   stream
 }
 
+// Returns the stream as it would be after these commands, one after another in the same second.
+pub fn all_tried_on(commands: [Command], take stream: Stream) -> Stream {
+  // Only a join adds a reader, and only a kill changes one.
+  spec keeps_readers = every next in commands { next is not :add_readers(_) | :kill(_) }
+  claim if keeps_readers {
+    every reader in result.readers { (old stream).readers.has(reader) }
+  }
+
+  for next in commands {
+    invariant if keeps_readers {
+      every reader in stream.readers { (old stream).readers.has(reader) }
+    }
+
+    next.apply(edit stream)
+  }
+
+  stream
+}
+
 fn mark(edit keys: Set<Key>, sender: Key, is_on: Bool) {
   if is_on { keys.add(sender) } else { _ = keys.swap_remove(sender) }
 }

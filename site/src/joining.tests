@@ -1,5 +1,6 @@
 // Wherever the page offers or forecasts several new readers, it gives what as many presses give.
 import test_tabs { BrowserTab, css, role }
+import ./button
 import ./command { Command }
 import ./forecast { Outcome, outcomes_by_group_size }
 import ./helpers { advice_for, busiest_inflow, in_random_incident, loads, opened, pressed }
@@ -79,6 +80,25 @@ test "for an overload, the advice asks for the fewest presses that end it" (
     == if needed == 0 { none } else { needed.map(times => Command.add_readers(times)) }
 }
 
+test "a button leaves the stream that its commands do, but for a total if several join" (
+  seed: u32,
+  partitions: PartitionCount,
+) {
+  set_time_limit(120s)
+  before = in_random_incident(seed)
+  for count in 0..=3 {
+    after = button.press([:grow_to(partitions), :add_readers(count)], before)
+    var expected = pressed(Command.grow_to(partitions).tried_on(copy before), count)
+    if expected.living_readers().size - before.living_readers().size > 1 {
+      last = after.log.last() else panic("a join is logged")
+      expect last.what is :summed_up(_, _)
+      expected.note(last.what)
+    }
+
+    expect after == expected
+  }
+}
+
 type NewReaders = Int where 2 <= it <= 4
 
 test "after several join, the log ends with each partition that moved, even as the stream grew" (
@@ -89,7 +109,7 @@ test "after several join, the log ends with each partition that moved, even as t
   set_time_limit(120s)
   before = in_random_incident(seed)
   if before.living_readers().size + 2 > 10 { return }
-  var stream = pressed(Command.grow_to(partitions).tried_on(copy before), count)
+  stream = button.press([:grow_to(partitions), :add_readers(count)], before)
   var moved = Set<Size>(), most_paused = 0
   for entry in stream.log[before.log.size..] {
     :rebalanced(rebalance) = entry.what else continue
@@ -97,7 +117,6 @@ test "after several join, the log ends with each partition that moved, even as t
     most_paused = max(most_paused, rebalance.paused)
   }
 
-  stream.sum_up_joins(before)
   expect stream.log.last()?.what is some(:summed_up(_, total))
     and total.moves.map(move => move.partition)
       == stream.indexes().filter(index => moved.has(index))

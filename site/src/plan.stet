@@ -128,10 +128,10 @@ pub fn Plan.keys_moved(self, stream: Stream) -> List<Key> {
 
 // Returns the changes, in the order that they're made.
 pub fn Plan.commands(self, stream: Stream) -> List<Command> {
-  claim every command in result { command is not :skip(_) }
+  claim every change in result { change is not :skip(_) }
   claim if @layout.new_readers == 0 {
-    every command in result {
-      command is :split(_, _) | :set_read_rate(_) | :set_retention(_) | :grow_to(_)
+    every change in result {
+      change is :split(_, _) | :set_read_rate(_) | :set_retention(_) | :grow_to(_)
     }
   }
 
@@ -149,13 +149,5 @@ pub fn Plan.tried_on(self, take stream: Stream) -> Stream {
     every reader in result.readers { (old stream).readers.has(reader) }
   }
 
-  for command in @commands(stream) {
-    invariant if @layout.new_readers == 0 {
-      every reader in stream.readers { (old stream).readers.has(reader) }
-    }
-
-    command.apply(edit stream)
-  }
-
-  stream
+  command.all_tried_on(@commands(stream), stream)
 }

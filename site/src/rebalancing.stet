@@ -46,24 +46,31 @@ pub fn rebalance(
   }
 
   before = partitions.map(lane => lane.reader)
-  var report = Rebalance {
-    moves: [],
-    paused: 0,
-    moves_if_dealt: assignment.moves_if_dealt(before, members),
-  }
-
   owners = assignment.assign(before, members)
   for index, owner in owners {
     edit lane = partitions[index]
-    is_moving = lane.reader != owner
-    if not is_moving and not pauses_all { continue }
+    if lane.reader == owner and not pauses_all { continue }
     if lane.reader is some(id) and able_to_save.has(id) { lane.save() }
     lane.hand_over(owner)
-    to = owner else continue
-    report.paused += 1
-    if is_moving { report.moves.push(Move { partition: index, to }) }
   }
 
   prove every index, lane in partitions { lane.reader == owners[index] }
-  report
+  report(before, owners, members, pauses_all)
+}
+
+// Returns what a change of owners comes to, whether it took one rebalance or several.
+pub fn report(
+  before: [ReaderId?],
+  after: [ReaderId?],
+  members: [ReaderId],
+  pauses_all: Bool,
+) -> Rebalance {
+  var moves = List<Move>()
+  for index, owner in after {
+    if owner is some(to) and before[index] != to { moves.push(Move { partition: index, to }) }
+  }
+
+  // A partition that has no reader isn't paused.
+  paused = if pauses_all { after.count(owner => owner is not none) } else { moves.size }
+  Rebalance { moves, paused, moves_if_dealt: assignment.moves_if_dealt(before, members) }
 }

@@ -1,5 +1,6 @@
 // The page's state: the lesson, the stream that's on show, and the clock that drives it.
 import ./advice
+import ./button
 import ./command { Command }
 import ./forecast { Forecast }
 import ./lesson { Lesson }
@@ -32,15 +33,9 @@ pub fn open(next: Lesson) {
   @run_so_far = next.opening()
 }
 
-// The line above the lanes is the log's last entry, so that has to cover all of a button's joins.
-fn change_to(take next: Stream) {
-  next.sum_up_joins(@current)
-  @run_so_far.stream = next
-}
-
 // A lesson's words are only true of its own script, so any other command leaves it.
 pub fn run(command: Command) {
-  change_to(command.tried_on(@current))
+  @run_so_far.stream = button.press([command], @current)
   if @chosen == :free_play { return }
   is_scripted = @lesson_step?.next == command
   @step_index = if is_scripted and @step_index is some(index) { index + 1 } else { none }
@@ -50,7 +45,7 @@ pub fn set_planning(is_open: Bool) { @is_planning = is_open }
 
 // A plan is never part of the script, even if it makes the very change that comes next.
 pub fn apply(offered: Plan) {
-  change_to(offered.tried_on(@current))
+  @run_so_far.stream = button.press(offered.commands(@current), @current)
   if @chosen != :free_play { @step_index = none }
   @is_planning = false
 }

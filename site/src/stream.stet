@@ -4,7 +4,7 @@
 // This file has the stream's state, what can be asked of it, and rewinds and skips. The passing of
 // time is in stream/clock.stet, and changes to the group are in stream/group.stet.
 import ./assignment
-import ./happening { Entry, Happening, Move, Rebalance }
+import ./happening { Entry, Happening }
 import ./partition { Partition, ReaderId, have_same_messages }
 import ./reading { has_caught_up, waiting_for }
 import ./rebalancing { is_handed_over }
@@ -187,25 +187,10 @@ pub fn Stream.skip(edit self, only: Size? = none) {
   if @backlog() < backlog_before { @note(:skipped(backlog_before - @backlog())) }
 }
 
-// If several readers have joined since `before`, ends the log with all that has moved since then.
-pub fn Stream.sum_up_joins(edit self, before: Stream) {
-  if @next_id - before.next_id < 2 { return }
-  owners = @indexes().map(index => before.partitions.get(index)?.reader)
-  var moves = List<Move>()
-  for index, lane in @partitions {
-    if lane.reader is some(to) and owners[index] != to { moves.push(Move { partition: index, to }) }
-  }
-
-  paused = if @settings.pauses_all { @partitions.size } else { moves.size }
-  moves_if_dealt = assignment.moves_if_dealt(owners, @readers.map(reader => reader.id))
-  rebalances = @log[before.log.size..].count(entry => entry.what is :rebalanced(_))
-  @note(:summed_up(rebalances, Rebalance { moves, paused, moves_if_dealt }))
-}
-
 // Forgets the log and the pauses so far, such as those from starting up.
 pub fn Stream.clear_record(edit self) {
   @log.clear()
   @paused_seconds = 0
 }
 
-fn Stream.note(edit self, take what: Happening) { @log.push(Entry { second: @second, what }) }
+pub fn Stream.note(edit self, take what: Happening) { @log.push(Entry { second: @second, what }) }
