@@ -62,7 +62,7 @@ spec fn has_time_to_spare(stream: Stream) -> Bool {
   not stream.readers.is_empty()
     and every index in 0..stream.partitions.size { not outruns_a_reader(stream, index) }
     and every reader in stream.readers {
-      load_on(stream, reader.id) < stream.settings.read_rate
+      stream.load_on(reader.id) < stream.settings.read_rate
         and (reader.is_alive() or stream.held_by(reader.id).is_empty())
     }
 }
@@ -226,11 +226,6 @@ fn advise_on_late_recovery(stream: Stream) -> Advice {
 // A reader that's sent exactly what it can read never recovers from a pause, so that's too much.
 pub fn is_too_much(stream: Stream, rate: Int) -> Bool { rate >= stream.settings.read_rate }
 
-// Returns how many messages are sent to a reader's partitions each second.
-pub fn load_on(stream: Stream, reader: ReaderId) -> Int {
-  stream.held_by(reader).sum(index => stream.inflow(index))
-}
-
 // A key is overloaded if its partition is too much for a reader, and the key either is too much by
 // itself or sends at least twice the average.
 pub fn is_overloaded(stream: Stream, sender: Key) -> Bool {
@@ -314,8 +309,8 @@ pub fn has_own_reader(stream: Stream, index: Size) -> Bool {
 
 // Returns the reader that's sent the most, if that's too much for it.
 pub fn full_reader(stream: Stream) -> ReaderId? {
-  fullest = try stream.readers.max_by(reader => load_on(stream, reader.id))
-  if is_too_much(stream, load_on(stream, fullest.id)) { fullest.id } else { none }
+  fullest = try stream.readers.max_by(reader => stream.load_on(reader.id))
+  if is_too_much(stream, stream.load_on(fullest.id)) { fullest.id } else { none }
 }
 
 // Returns the fewest new readers that leave every reader with time to spare.

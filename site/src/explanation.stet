@@ -59,7 +59,7 @@ pub fn explain(finding: Finding, stream: Stream, outlook: Forecast) -> Explanati
 }
 
 fn about_load(stream: Stream, reader: ReaderId) -> Text {
-  "is sent {advice.load_on(stream, reader)} messages a second and can read"
+  "is sent {stream.load_on(reader)} messages a second and can read"
     + " {stream.settings.read_rate}."
 }
 

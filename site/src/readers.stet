@@ -35,7 +35,7 @@ pub view Readers() {
 
 view Card(reader: Reader) {
   live held = session.current.held_by(reader.id)
-  live load = advice.load_on(session.current, reader.id)
+  live load = session.current.load_on(reader.id)
   live percent = @load * 100 / session.current.settings.read_rate
 
   <li

@@ -205,7 +205,7 @@ fn Mix.made_on(self, before: Stream) -> Stream {
 fn has_recovered(stream: Stream) -> Bool {
   stream.backlog() == 0
     and stream.partitions.all(
-      lane => lane.reader is some(id) and advice.load_on(stream, id) < stream.settings.read_rate
+      lane => lane.reader is some(id) and stream.load_on(id) < stream.settings.read_rate
     )
 }
 

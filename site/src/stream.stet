@@ -9,7 +9,7 @@ import ./partition { Partition, ReaderId, have_same_messages }
 import ./reading { has_caught_up, waiting_for }
 import ./rebalancing { is_handed_over }
 import ./settings { Settings }
-import ./traffic { Batch, Traffic }
+import ./traffic { Batch, Key, Traffic }
 import ./unread
 
 part stream/clock, stream/group, proofs/stream
@@ -100,6 +100,25 @@ pub fn Stream.held_by(self, reader: ReaderId) -> List<Size> {
   @indexes().filter(index => @partitions[index].reader == reader)
 }
 
+// Returns how many messages are sent to a reader's partitions each second.
+pub fn Stream.load_on(self, reader: ReaderId) -> Int {
+  claim result == @sent_to(reader)
+
+  var sent = 0
+  for index, lane in @partitions {
+    if lane.reader == reader { sent += @inflow(index) }
+  }
+
+  sent
+}
+
+spec fn Stream.sent_to(self, reader: ReaderId) -> Int {
+  range_list(0, @partitions.size).sum(index => {
+    is_held = @partitions[index].reader == reader
+    if is_held { @traffic.sent_into(index, @partitions.size) } else { 0 }
+  })
+}
+
 pub fn Stream.is_being_read(self, index: Size) -> Bool {
   lane = @partitions[index]
   lane.pause_left == 0 and @readers.any(reader => lane.reader == reader.id and reader.is_alive())
@@ -119,34 +138,22 @@ pub spec fn Stream.has_same_losses(self, before: Stream) -> Bool {
 
 // Nobody is dead, nothing is paused, waiting or left unread by a skip, and no reader is sent more
 // than it can read.
-pub fn Stream.is_keeping_up(self) -> Bool { @keeps_up_with(@traffic.batches(@partitions.size)) }
-
-fn Stream.keeps_up_with(self, arrivals: [Batch]) -> Bool {
-  require arrivals.size == @partitions.size
-
-  @partitions.all(lane => lane.backlog() == 0 and lane.unread() == 0 and lane.pause_left == 0)
-    and @readers.all(
-      reader => reader.is_alive()
-        and sent_to(@partitions, arrivals, reader.id) <= @settings.read_rate
-    )
-    and (not @readers.is_empty() or arrivals.all(batch => batch.size == 0))
+pub spec fn Stream.is_calm(self) -> Bool {
+  every lane in @partitions {
+    lane.backlog() == 0 and lane.unread() == 0 and lane.pause_left == 0
+  }
+    and every reader in @readers {
+      reader.is_alive() and @sent_to(reader.id) <= @settings.read_rate
+    }
+    and (not @readers.is_empty() or every sender in Key.all { @traffic.rate(sender) == 0 })
 }
 
-fn sent_to(partitions: [Partition], arrivals: [Batch], reader: ReaderId) -> Int {
-  require arrivals.size == partitions.size <= max_partitions
-  claim never panics
-  claim result
-    == range_list(0, partitions.size)
-      .sum(index => if partitions[index].reader == reader { arrivals[index].size } else { 0 })
+pub fn Stream.is_keeping_up(self) -> Bool {
+  claim result == @is_calm()
 
-  var sent = 0
-  for index, lane in partitions {
-    invariant 0 <= sent <= index * Size.largest()
-
-    if lane.reader == reader { sent += arrivals[index].size }
-  }
-
-  sent
+  @partitions.all(lane => lane.backlog() == 0 and lane.unread() == 0 and lane.pause_left == 0)
+    and @readers.all(reader => reader.is_alive() and @load_on(reader.id) <= @settings.read_rate)
+    and (not @readers.is_empty() or Key.all.all(sender => @traffic.rate(sender) == 0))
 }
 
 // Rewinds the saved position of one partition, or of them all.

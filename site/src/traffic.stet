@@ -83,7 +83,7 @@ pub fn Traffic.rate_into(self, sender: Key, partition: Size, partition_count: Si
 
 pub fn Traffic.batch(self, partition: Size, partition_count: Size) -> Batch {
   require partition < partition_count
-  claim result.size == Key.all.sum(sender => share(self, sender, partition, partition_count))
+  claim result.size == @sent_into(partition, partition_count)
 
   runs = Key.all.map(sender => Run { sender, size: @rate_into(sender, partition, partition_count) })
   prove runs.filter(run => run.size > 0).sum(run => run.size) == runs.sum(run => run.size)
@@ -100,6 +100,10 @@ pub fn Traffic.batches(self, partition_count: Size) -> List<Batch> {
   batches = List.filled_by(partition_count, partition => @batch(partition, partition_count))
   proof if partition_count > 0 { all_shares_add_up(self, batches) }
   batches
+}
+
+pub spec fn Traffic.sent_into(self, partition: Int, partition_count: Int) -> Int {
+  Key.all.sum(sender => share(self, sender, partition, partition_count))
 }
 
 // A key's messages go to its home, or if it's split, they're dealt like cards from there.

@@ -1,5 +1,4 @@
 import random
-import ./advice
 import ./command { Command }
 import ./helpers { Wait, in_random_incident, loads, played, settled }
 import ./reading
@@ -20,9 +19,8 @@ fn on_the_stream(
     if stream.backlog() > 0 { seconds = second + 1 }
   }
 
-  has_time = stream.partitions.all(
-    lane => lane.reader is some(id) and advice.load_on(stream, id) < read_rate
-  )
+  has_time =
+    stream.partitions.all(lane => lane.reader is some(id) and stream.load_on(id) < read_rate)
   if stream.backlog() > 0 or not has_time { return none }
   Recovery { seconds, lost: stream.lost() - lost_before }
 }

@@ -2,7 +2,7 @@
 part of forecast
 
 proof fn keeping_up_is_safe(start: Stream, calm: Stream, ahead: Size) {
-  require identical(later(start, ahead), some(calm)) and calm.is_keeping_up()
+  require identical(later(start, ahead), some(calm)) and calm.is_calm()
   require calm.has_same_losses(start)
   claim never_loses(start)
 
@@ -19,10 +19,8 @@ proof fn keeping_up_is_safe(start: Stream, calm: Stream, ahead: Size) {
 }
 
 proof fn stays_calm(start: Stream, calm: Stream, ahead: Size, seconds: Size) {
-  require identical(later(start, ahead), some(calm)) and calm.is_keeping_up() and seconds >= ahead
-  claim if later(start, seconds) is some(then) {
-    then.is_keeping_up() and then.has_same_losses(calm)
-  }
+  require identical(later(start, ahead), some(calm)) and calm.is_calm() and seconds >= ahead
+  claim if later(start, seconds) is some(then) { then.is_calm() and then.has_same_losses(calm) }
 
   if seconds > ahead { stays_calm(start, calm, ahead, seconds - 1) }
 }

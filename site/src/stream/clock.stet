@@ -8,8 +8,8 @@ pub fn Stream.tick(edit self) {
     now.is_a_second_older((old @partitions)[index], arrival, old @settings.retention)
   }
 
-  // A stream that's keeping up loses nothing, and goes on keeping up.
-  claim if old @is_keeping_up() { @is_keeping_up() and @has_same_losses(old self) }
+  // A calm stream loses nothing, and stays calm.
+  claim if old @is_calm() { @is_calm() and @has_same_losses(old self) }
 
   @run_one_second(@traffic.batches(@partitions.size))
 }
@@ -25,6 +25,10 @@ pub fn Stream.run(edit self, seconds: Size) {
 // Messages arrive, then they're read, and then the oldest expire.
 fn Stream.run_one_second(edit self, arrivals: [Batch]) {
   proved require arrivals.size == @partitions.size
+  proved require every index, batch in arrivals {
+    batch.size == @traffic.sent_into(index, arrivals.size)
+  }
+
   claim @second == old @second + 1 and @partitions.size == old @partitions.size
   claim every index, now in @partitions {
     now.is_a_second_older((old @partitions)[index], arrivals[index], old @settings.retention)
@@ -65,15 +69,19 @@ fn Stream.run_one_second(edit self, arrivals: [Batch]) {
     (old @readers).has(reader) and reader.times_out_at != @second
   }
 
-  spec was_keeping_up = old @keeps_up_with(arrivals)
-  claim if was_keeping_up { @keeps_up_with(arrivals) and @has_same_losses(old self) }
+  spec was_calm = old @is_calm()
+  claim if was_calm { @is_calm() and @has_same_losses(old self) }
   claim identical(@traffic, old @traffic) and @settings == old @settings
+
+  prove if was_calm and @readers.is_empty() {
+    every batch in arrivals { batch.size == 0 }
+  }
 
   @second += 1
   append_all(edit @partitions, arrivals)
   prove every reader in @readers {
-    if was_keeping_up {
-      waiting_for(@partitions, reader.id) == sent_to(old @partitions, arrivals, reader.id)
+    if was_calm {
+      waiting_for(@partitions, reader.id) == (old self).sent_to(reader.id)
     }
   }
 
@@ -99,11 +107,9 @@ fn Stream.run_one_second(edit self, arrivals: [Batch]) {
     )
   }
 
-  prove every reader in @readers {
-    sent_to(@partitions, arrivals, reader.id) == sent_to(old @partitions, arrivals, reader.id)
-  }
+  prove every reader in @readers { @sent_to(reader.id) == (old self).sent_to(reader.id) }
 
-  prove if was_keeping_up { @keeps_up_with(arrivals) and @has_same_losses(old self) }
+  prove if was_calm { @is_calm() and @has_same_losses(old self) }
   if @readers.any(reader => reader.times_out_at == @second) { @regroup() }
 }
 
