@@ -5,6 +5,10 @@ import ./partition { ReaderId }
 import ./settings { ReadRate, max_retention }
 import ./stream { Stream, max_partitions }
 import ./traffic { Key }
+import ./measures {
+  full_reader, has_most_with_own_reader, is_source_with_own_reader, is_too_much, lone_majority,
+  lone_source, overloaded_keys,
+}
 
 pub type Finding =
   | keeping_up
@@ -24,23 +28,6 @@ pub data Advice { finding: Finding, remedy: Command? = none }
 spec fn asks_for_readers(advice: Advice) -> Bool {
   advice.remedy is some(:add_readers(_))
     or advice.finding is :no_readers | :too_few_readers(_) | :catching_up_too_late(_, _)
-}
-
-// The partition has more than half of the backlog, and a living reader that holds no other.
-spec fn has_most_with_own_reader(stream: Stream, index: Size) -> Bool {
-  lanes = stream.partitions
-  2 * lanes[index].backlog() > lanes.sum(lane => lane.backlog())
-    and any reader in stream.readers { lanes[index].reader == reader.id and reader.is_alive() }
-    and every other in 0..lanes.size {
-      other == index or lanes[other].reader != lanes[index].reader
-    }
-}
-
-// The backlog comes from a partition if more than three quarters of it is there.
-pub spec fn is_source_with_own_reader(stream: Stream, index: Size) -> Bool {
-  lanes = stream.partitions
-  4 * lanes[index].backlog() > 3 * lanes.sum(lane => lane.backlog())
-    and has_most_with_own_reader(stream, index)
 }
 
 // One reader, with nothing else to do, would never get ahead of this partition.
@@ -167,7 +154,10 @@ fn advise_on_lone_majority(stream: Stream, index: Size, is_loss_coming: Bool) ->
     remedy: more_time(stream, is_loss_coming),
   }
 
-  if is_source(stream, index) or without_readers.remedy is not none { return without_readers }
+  if lone_source(stream) is not none or without_readers.remedy is not none {
+    return without_readers
+  }
+
   with_readers = advise_on_late_recovery(stream)
   if with_readers.remedy is none { return without_readers }
   advise_on_full_reader(stream) else with_readers
@@ -223,19 +213,6 @@ fn advise_on_late_recovery(stream: Stream) -> Advice {
   Advice { finding: :catching_up_too_late(lost, least), remedy: :add_readers(best) }
 }
 
-// A reader that's sent exactly what it can read never recovers from a pause, so that's too much.
-pub fn is_too_much(stream: Stream, rate: Int) -> Bool { rate >= stream.settings.read_rate }
-
-// A key is overloaded if its partition is too much for a reader, and the key either is too much by
-// itself or sends at least twice the average.
-pub fn is_overloaded(stream: Stream, sender: Key) -> Bool {
-  if stream.traffic.split.has(sender) { return false }
-  rate = stream.traffic.rate(sender)
-  stands_out = rate * Key.all.size >= 2 * stream.traffic.total_rate()
-  is_home_full = is_too_much(stream, stream.inflow(sender.home(stream.partitions.size)))
-  is_home_full and (is_too_much(stream, rate) or stands_out)
-}
-
 // No number of readers helps a partition that's too much for one of them.
 fn advise_on_full_partition(stream: Stream) -> Advice? {
   claim if result is some(advice) {
@@ -249,7 +226,7 @@ fn advise_on_full_partition(stream: Stream) -> Advice? {
   busiest = try stream.indexes().max_by(index => stream.inflow(index))
   if not is_too_much(stream, stream.inflow(busiest)) { return none }
   could_be_spread = not is_too_much(stream, stream.traffic.total_rate() / max_partitions)
-  overloaded = Key.all.filter(sender => is_overloaded(stream, sender))
+  overloaded = overloaded_keys(stream)
   if could_be_spread and overloaded.max_by(sender => stream.traffic.rate(sender)) is some(hottest) {
     return Advice { finding: :overloaded_key(hottest), remedy: :split(hottest, true) }
   }
@@ -263,54 +240,6 @@ fn advise_on_full_partition(stream: Stream) -> Advice? {
     finding: :slow_readers(busiest),
     remedy: fast_enough.map(rate => Command.set_read_rate(rate)),
   }
-}
-
-// Returns the partition that has most of the backlog, if it also has a reader to itself.
-fn lone_majority(stream: Stream) -> Size? {
-  claim if result is some(index) {
-    index < stream.partitions.size and has_most_with_own_reader(stream, index)
-  } else {
-    every index in 0..stream.partitions.size { not has_most_with_own_reader(stream, index) }
-  }
-
-  total = stream.backlog()
-  for index, lane in stream.partitions {
-    if 2 * lane.backlog() > total and has_own_reader(stream, index) { return index }
-  }
-
-  none
-}
-
-// Returns the partition that the backlog comes from, if it has a reader to itself.
-pub fn lone_source(stream: Stream) -> Size? {
-  claim if result is some(index) {
-    index < stream.partitions.size and is_source_with_own_reader(stream, index)
-  } else {
-    every index in 0..stream.partitions.size { not is_source_with_own_reader(stream, index) }
-  }
-
-  index = try lone_majority(stream)
-  if is_source(stream, index) { index } else { none }
-}
-
-fn is_source(stream: Stream, index: Size) -> Bool {
-  4 * stream.partitions[index].backlog() > 3 * stream.backlog()
-}
-
-pub fn has_own_reader(stream: Stream, index: Size) -> Bool {
-  reader = stream.partitions[index].reader else return false
-  if not stream.living_readers().any(living => living.id == reader) { return false }
-  for other, lane in stream.partitions {
-    if other != index and lane.reader == reader { return false }
-  }
-
-  true
-}
-
-// Returns the reader that's sent the most, if that's too much for it.
-pub fn full_reader(stream: Stream) -> ReaderId? {
-  fullest = try stream.readers.max_by(reader => stream.load_on(reader.id))
-  if is_too_much(stream, stream.load_on(fullest.id)) { fullest.id } else { none }
 }
 
 // Returns the fewest new readers that leave every reader with time to spare.

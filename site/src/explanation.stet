@@ -6,6 +6,7 @@ import ./partition { ReaderId }
 import ./stream { Stream }
 import ./traffic { Key }
 import ./wording
+import ./measures
 
 pub data Explanation { title: Text, detail: Text }
 
@@ -84,7 +85,7 @@ fn note_on_idle(stream: Stream) -> Text {
 }
 
 fn note_on_full_reader(stream: Stream) -> Text {
-  reader = advice.full_reader(stream) else return ""
+  reader = measures.full_reader(stream) else return ""
   " Meanwhile, reader {reader} {about_load(stream, reader)}"
 }
 

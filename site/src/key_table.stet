@@ -1,11 +1,11 @@
 // The keys, ranked by how much of the backlog each has caused.
 import fields
 import extra/data_table { column }
-import ./advice
 import ./session
 import ./steady_table { SteadyTable }
 import ./stream { Stream }
 import ./traffic { Key }
+import ./measures
 
 pub data KeyRow { sender: Key, partition: Text, rate: Int, backlog: Int }
 
@@ -37,7 +37,7 @@ pub view KeyTable() {
       match field {
         "sender" => {
           "{row.sender.name} "
-          if advice.is_overloaded(session.current, row.sender) {
+          if measures.is_overloaded(session.current, row.sender) {
             <span class="badge warning">"overloaded"</span>
           }
         }

@@ -1,9 +1,9 @@
 // The changes that a recovery can be made of, and which mixes of them are allowed.
-import ./advice
 import ./command { Command }
 import ./settings { ReadRate, Retention, max_read_rate, max_retention, read_rate_step }
 import ./stream { PartitionCount, Stream, max_partitions }
 import ./traffic { Key }
+import ./measures { is_source_with_own_reader, lone_source, overloaded_keys }
 
 // The changes that the customer would accept.
 pub data Allowed {
@@ -37,7 +37,7 @@ pub spec fn Allowed.permits(self, plan: Plan, stream: Stream) -> Bool {
 
 pub spec fn Allowed.permits_layout(self, layout: Layout, stream: Stream) -> Bool {
   now = stream.partitions.size
-  is_lone = any index in 0..now { advice.is_source_with_own_reader(stream, index) }
+  is_lone = any index in 0..now { is_source_with_own_reader(stream, index) }
   has_room = stream.living_readers().size + layout.new_readers <= layout.partitions
   (not layout.splits or (@splitting and not overloaded_keys(stream).is_empty()))
     and (layout.partitions == now or (@growing and layout.partitions > now))
@@ -57,7 +57,7 @@ pub fn layouts(stream: Stream, allowed: Allowed) -> List<Layout> {
   claim every layout: Layout { result.has(layout) == allowed.permits_layout(layout, stream) }
 
   may_split = allowed.splitting and not overloaded_keys(stream).is_empty()
-  may_add = allowed.adding_readers and advice.lone_source(stream) is none
+  may_add = allowed.adding_readers and lone_source(stream) is none
   most_partitions = if allowed.growing { max_partitions } else { stream.partitions.size }
   var found = List<Layout>()
   for partitions in stream.partitions.size..most_partitions + 1 {
@@ -107,10 +107,6 @@ fn retentions(stream: Stream, allowed: Allowed) -> List<Retention> {
 
   now = stream.settings.retention
   if allowed.keeping_longer and now < max_retention { [now, max_retention] } else { [now] }
-}
-
-fn overloaded_keys(stream: Stream) -> List<Key> {
-  Key.all.filter(sender => advice.is_overloaded(stream, sender))
 }
 
 pub fn Plan.keys_split(self, stream: Stream) -> List<Key> {

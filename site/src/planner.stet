@@ -1,6 +1,5 @@
 // The dialog that plans a recovery by a deadline. The stream stands still while it's drawn.
 import widgets/dialog
-import ./advice
 import ./explanation
 import ./forecast { Figures, figures_at }
 import ./plan { Allowed, Plan }
@@ -8,6 +7,7 @@ import ./recovery { Deadline }
 import ./session
 import ./settings { max_retention }
 import ./wording
+import ./measures
 
 pub view Planner() {
   var deadline = Deadline.five_minutes
@@ -55,7 +55,7 @@ pub view Planner() {
         :best(best) => <Offer best={best} deadline={@deadline}/>
         :none_works(longer) => <Refusal deadline={@deadline} longer={longer}/>
       }
-      if advice.lone_source(session.current) is some(index) { <LoneSource index={index}/> }
+      if measures.lone_source(session.current) is some(index) { <LoneSource index={index}/> }
       if session.current.skipped() > 0 { <Skipped/> }
       <Unchanged deadline={@deadline}/>
     </div>

@@ -1,9 +1,9 @@
 // The readers, and the wires that tie each partition to its own.
 import icons { Icon }
-import ./advice
 import ./session
 import ./stream { Reader }
 import ./wording
+import ./measures
 
 // The partitions and the readers each share the picture's height equally, so the ends of a wire
 // follow from their places in the two lists.
@@ -42,7 +42,7 @@ view Card(reader: Reader) {
     class="reader tone-{reader.id % 8}"
     class.dead={not reader.is_alive()}
     class.idle={@held.is_empty()}
-    class.full={advice.is_too_much(session.current, @load)}
+    class.full={measures.is_too_much(session.current, @load)}
   >
     <p class="who">
       <strong>"Reader {reader.id}"</strong>

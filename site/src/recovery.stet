@@ -1,8 +1,8 @@
 // Finds the best plan for clearing the backlog by a deadline.
-import ./advice
 import ./plan { Allowed, Layout, Plan }
 import ./stream { Stream }
 import ./trial { Recovery, Trial }
+import ./measures
 
 pub table Deadline | seconds: Size {
   one_minute       | 60
@@ -70,7 +70,7 @@ pub fn answer(stream: Stream, allowed: Allowed, deadline: Deadline) -> Answer {
 
   // Nobody is sold readers for a backlog that comes from one partition that has a living one.
   claim every index in 0..stream.partitions.size {
-    if advice.is_source_with_own_reader(stream, index) and result is :best(best) {
+    if measures.is_source_with_own_reader(stream, index) and result is :best(best) {
       if best.tried_on(stream) returns after {
         every reader in after.readers { stream.readers.has(reader) }
       }

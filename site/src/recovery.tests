@@ -1,8 +1,8 @@
-import ./advice
 import ./command { Command }
 import ./forecast { Figures, figures_at }
 import ./helpers { in_random_incident, opened, pressed }
 import ./traffic { Key }
+import ./measures
 
 fn after_outage(seconds: Size) -> Stream {
   opened(:free_play, [:kill(1), :kill(2), :kill(3)], seconds)
@@ -46,7 +46,7 @@ test "a hot key that has to stay in order takes faster reading, and readers alon
 
 test "no readers are added for a backlog that's all in a partition with its own" {
   stream = opened(:hot_key, [:add_readers(1)], 10)
-  expect advice.lone_source(stream) == 0
+  expect measures.lone_source(stream) == 0
   expect stream.partitions[0].backlog() == 5880 and stream.backlog() == 5880
   expect offer(stream, :five_minutes) == Offer {
     changes: [:split(:acme, true), :set_read_rate(110), :grow_to(8)],
@@ -193,7 +193,7 @@ fn every_mix(stream: Stream, allowed: Allowed) -> List<Mix> {
 fn Mix.made_on(self, before: Stream) -> Stream {
   var stream = copy before
   for sender in Key.all {
-    if @splits and advice.is_overloaded(before, sender) { stream.traffic.split.add(sender) }
+    if @splits and measures.is_overloaded(before, sender) { stream.traffic.split.add(sender) }
   }
 
   stream.settings.read_rate = @rate
