@@ -1,6 +1,6 @@
 // Works out why there's a backlog, and what would help.
 import ./command { Command }
-import ./forecast
+import ./forecast { Forecast }
 import ./partition { ReaderId }
 import ./settings { ReadRate, max_retention }
 import ./stream { Stream, max_partitions }
@@ -62,7 +62,8 @@ spec fn is_worth_keeping_longer(stream: Stream) -> Bool {
     and lost <= stream.skipped()
 }
 
-pub fn advise(stream: Stream, is_loss_coming: Bool) -> Advice {
+// `outlook` is the stream's forecast, which the page has already worked out for the countdown.
+pub fn advise(stream: Stream, outlook: Forecast) -> Advice {
   claim every index in 0..stream.partitions.size {
     if is_source_with_own_reader(stream, index) { not asks_for_readers(result) }
   }
@@ -93,7 +94,7 @@ pub fn advise(stream: Stream, is_loss_coming: Bool) -> Advice {
     seconds == 300 and has_time_to_spare(stream) and is_worth_keeping_longer(stream)
   }
 
-  claim if is_loss_coming
+  claim if outlook.first_loss() is not none
       and stream.backlog() > 0
       and has_time_to_spare(stream)
       and is_worth_keeping_longer(stream) {
@@ -106,7 +107,7 @@ pub fn advise(stream: Stream, is_loss_coming: Bool) -> Advice {
   }
 
   // Nobody is told just to wait for a loss that more readers would make smaller.
-  claim if is_loss_coming and result == Advice { finding: :catching_up } {
+  claim if outlook.first_loss() is not none and result == Advice { finding: :catching_up } {
     is_least_loss(stream, loss_after_adding(stream, 0))
   }
 
@@ -135,32 +136,42 @@ pub fn advise(stream: Stream, is_loss_coming: Bool) -> Advice {
   )
   if dead is some(reader) { return Advice { finding: :dead_reader(reader.id) } }
   if advise_on_full_partition(stream) is some(advice) { return advice }
-  if lone_majority(stream) is some(index) {
-    return advise_on_lone_majority(stream, index, is_loss_coming)
+
+  // From here on, one reader could keep up with any one partition. What's left is to keep messages
+  // longer, to add readers, or to wait.
+  majority = lone_majority(stream)
+  waiting = Advice { finding: finding_without_readers(stream, majority) }
+  is_backlog_at_risk = stream.backlog() > 0 and outlook.first_loss() is not none
+  if is_backlog_at_risk and should_keep_longer(stream) {
+    return Advice { ..waiting, remedy: :set_retention(max_retention) }
   }
 
-  if advise_on_full_reader(stream) is some(advice) { return advice }
-  if stream.backlog() == 0 { return Advice { finding: :keeping_up } }
-  if not is_loss_coming { return Advice { finding: :catching_up } }
-  remedy = more_time(stream, is_loss_coming) else return advise_on_late_recovery(stream)
-  Advice { finding: :catching_up, remedy }
+  if lone_source(stream) is not none { return waiting }
+
+  // Another reader can't help a partition that has its own. So while one has most of the backlog,
+  // it's trial runs alone that decide whether more would help the rest.
+  if advise_on_full_reader(stream) is some(advice) {
+    return if majority is none or would_more_readers_lose_less(stream) { advice } else { waiting }
+  }
+
+  if majority is none and not is_backlog_at_risk { return waiting }
+  advise_on_late_recovery(stream) else waiting
 }
 
-// Another reader can't help a partition that has its own. But unless the backlog comes from that
-// partition, there's enough of it elsewhere to ask for readers that would save some.
-fn advise_on_lone_majority(stream: Stream, index: Size, is_loss_coming: Bool) -> Advice {
-  without_readers = Advice {
-    finding: :one_partition_behind(index),
-    remedy: more_time(stream, is_loss_coming),
-  }
+fn finding_without_readers(stream: Stream, majority: Size?) -> Finding {
+  if majority is some(index) { return :one_partition_behind(index) }
+  if stream.backlog() == 0 { :keeping_up } else { :catching_up }
+}
 
-  if lone_source(stream) is not none or without_readers.remedy is not none {
-    return without_readers
-  }
+// A backlog that's shrinking can still lose its oldest messages, unless they're kept for longer.
+// It's enough if only skipped ones are then lost, since a loss that's beyond the horizon gets its
+// own advice later. While any reader is full, that would only put the loss off.
+fn should_keep_longer(stream: Stream) -> Bool {
+  if full_reader(stream) is not none or stream.settings.retention == max_retention { return false }
+  lost = forecast.loss_ahead(Command.set_retention(max_retention).tried_on(copy stream))
 
-  with_readers = advise_on_late_recovery(stream)
-  if with_readers.remedy is none { return without_readers }
-  advise_on_full_reader(stream) else with_readers
+  // Every skipped message expires within the horizon, so any more than that many is another's loss.
+  lost <= stream.skipped() and lost < forecast.loss_ahead(copy stream)
 }
 
 fn advise_on_full_reader(stream: Stream) -> Advice? {
@@ -179,11 +190,24 @@ spec fn is_least_loss(stream: Stream, lost: Int) -> Bool {
   every count in 1..=room_for_readers(stream) { lost <= loss_after_adding(stream, count) }
 }
 
+fn would_more_readers_lose_less(stream: Stream) -> Bool {
+  claim result == not is_least_loss(stream, loss_after_adding(stream, 0))
+
+  lost = loss_after_adding(stream, 0)
+  if lost == 0 { return false }
+  for count in 1..room_for_readers(stream) + 1 {
+    if loss_after_adding(stream, count) < lost { return true }
+  }
+
+  false
+}
+
 // Readers that have time to spare can still be too few to reach the oldest messages before they
-// expire. This asks for the fewest new ones that lose the least.
-fn advise_on_late_recovery(stream: Stream) -> Advice {
-  claim if result.remedy is some(:add_readers(count)) {
-    result.finding
+// expire. This asks for the fewest new ones that lose the least, if any would lose less.
+fn advise_on_late_recovery(stream: Stream) -> Advice? {
+  claim if result is some(advice) {
+    advice.remedy is some(:add_readers(count))
+      and advice.finding
         == :catching_up_too_late(loss_after_adding(stream, 0), loss_after_adding(stream, count))
       and 1 <= count <= room_for_readers(stream)
       and is_least_loss(stream, loss_after_adding(stream, count))
@@ -191,8 +215,7 @@ fn advise_on_late_recovery(stream: Stream) -> Advice {
         loss_after_adding(stream, fewer) > loss_after_adding(stream, count)
       }
   } else {
-    result == Advice { finding: :catching_up }
-      and is_least_loss(stream, loss_after_adding(stream, 0))
+    is_least_loss(stream, loss_after_adding(stream, 0))
   }
 
   lost = loss_after_adding(stream, 0)
@@ -209,7 +232,7 @@ fn advise_on_late_recovery(stream: Stream) -> Advice {
     if lost_with_more < least { (best, least) = (count, lost_with_more) }
   }
 
-  if best == 0 { return Advice { finding: :catching_up } }
+  if best == 0 { return none }
   Advice { finding: :catching_up_too_late(lost, least), remedy: :add_readers(best) }
 }
 
@@ -263,19 +286,4 @@ fn partitions_needed(stream: Stream) -> Size? {
   }
 
   none
-}
-
-// A backlog that's shrinking can still lose its oldest messages, unless they're kept for longer.
-// It's enough if only skipped ones are then lost, since a loss that's beyond the horizon gets its
-// own advice later. While any reader is full, that would only put the loss off.
-fn more_time(stream: Stream, is_loss_coming: Bool) -> Command? {
-  claim result is none | some(:set_retention(_))
-
-  if not is_loss_coming or full_reader(stream) is not none { return none }
-  if stream.settings.retention == max_retention { return none }
-  remedy = Command.set_retention(max_retention)
-  lost = forecast.loss_ahead(remedy.tried_on(copy stream))
-
-  // Every skipped message expires within the horizon, so any more than that many is another's loss.
-  if lost <= stream.skipped() and lost < forecast.loss_ahead(copy stream) { remedy } else { none }
 }

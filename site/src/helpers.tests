@@ -134,9 +134,7 @@ pub fn lost_later(stream: Stream, new_readers: Size = 0, seconds: Size = 900) ->
   later.lost() - stream.lost()
 }
 
-pub fn advice_for(stream: Stream) -> Advice {
-  advice.advise(stream, Forecast(stream).first_loss() is not none)
-}
+pub fn advice_for(stream: Stream) -> Advice { advice.advise(stream, Forecast(stream)) }
 
 pub fn words_for(stream: Stream) -> Explanation {
   explanation.explain(advice_for(stream).finding, stream, Forecast(stream))

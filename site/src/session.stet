@@ -25,7 +25,7 @@ pub var is_planning = false
 pub live current = @run_so_far.stream
 pub live lesson_step = @step_index.map(index => @chosen.steps()[index])
 pub live outlook = Forecast(@current)
-pub live verdict = advice.advise(@current, @outlook.first_loss() is not none)
+pub live verdict = advice.advise(@current, @outlook)
 
 pub fn open(next: Lesson) {
   @chosen = next
