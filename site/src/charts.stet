@@ -1,7 +1,8 @@
 // Two charts: the backlog over time, and what each number of readers would do to it.
 import page { Window }
 import widgets/floating
-import ./forecast { Outcome, outlook_seconds }
+import ./forecast { outlook_seconds }
+import ./group_sizes { Outcome }
 import ./recording { history_seconds }
 import ./session
 import ./wording
@@ -16,7 +17,7 @@ pub view Charts() {
 view GroupSizes() {
   // The column that the pointer or the focus is on, by its number of readers.
   var chosen: Size? = none
-  live outcomes = forecast.outcomes_by_group_size(session.current)
+  live outcomes = group_sizes.outcomes_by_group_size(session.current)
   live tallest = max(@outcomes.map(outcome => outcome.backlog + outcome.lost).max() else 0, 1)
 
   <section class="panel">

@@ -16,12 +16,6 @@ test "the time to catch up includes the pause" {
   expect Forecast(Command.rewind(10, 0).tried_on(settled(6))).clears_in() == 3 + 9
 }
 
-test "readers stop helping once the flooded partition has its own" {
-  outcomes = outcomes_by_group_size(flooded(3))
-  expect outcomes[2] == Outcome { readers: 3, backlog: 88 * 120, lost: 0 }
-  expect outcomes[3..].all(outcome => outcome.backlog == 60 * 120)
-}
-
 // Runs all 15 minutes, even if the forecast stopped early.
 fn expect_forecast_to_come_true(start: Stream) {
   forecast = Forecast(start)

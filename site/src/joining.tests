@@ -2,7 +2,7 @@
 import test_tabs { BrowserTab, css, role }
 import ./button
 import ./command { Command }
-import ./forecast { Outcome, outcomes_by_group_size }
+import ./group_sizes { Outcome, outcomes_by_group_size }
 import ./helpers { advice_for, busiest_inflow, in_random_incident, loads, opened, pressed }
 import ./stream { PartitionCount, Stream }
 import ./page_helpers {

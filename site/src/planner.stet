@@ -1,8 +1,8 @@
 // The dialog that plans a recovery by a deadline. The stream stands still while it's drawn.
 import widgets/dialog
 import ./explanation
-import ./forecast { Figures, figures_at }
 import ./plan { Allowed, Plan }
+import ./plan_figures { Figures, figures_at }
 import ./recovery { Deadline }
 import ./session
 import ./settings { max_retention }

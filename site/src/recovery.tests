@@ -1,6 +1,6 @@
 import ./command { Command }
-import ./forecast { Figures, figures_at }
 import ./helpers { in_random_incident, opened, pressed }
+import ./plan_figures { Figures, figures_at }
 import ./traffic { Key }
 import ./measures
 
