@@ -1,7 +1,7 @@
 // Finds the best plan for clearing the backlog by a deadline.
 import ./plan { Allowed, Layout, Plan }
 import ./stream { Stream }
-import ./trial { Recovery, Trial }
+import ./trial { Trial, TrialResult }
 import ./measures
 
 pub table Deadline | seconds: Size {
@@ -14,31 +14,28 @@ pub table Deadline | seconds: Size {
 
 pub type Answer = best(Plan) | none_works(shortest_longer: Deadline?)
 
-// A plan that works for some deadline, and how many skipped messages it loses by the chosen one.
-data Candidate { plan: Plan, recovery: Recovery, skipped_lost: Int }
+// A plan that works for some deadline, even if it's longer than the chosen one.
+data Candidate { plan: Plan, run: TrialResult }
 
-// What a plan's trial run gives, if the plan works for the longest deadline.
-spec fn outcome(stream: Stream, tried: Plan) -> Recovery? {
-  trial_of(stream, tried.layout).run(tried.read_rate, tried.retention, 900)
+// How long a plan's trial run takes to clear the backlog, if it works for the longest deadline.
+spec fn seconds_taken(stream: Stream, tried: Plan) -> Size? {
+  trial_of(stream, tried.layout).seconds_to_clear(tried.read_rate, tried.retention, limit: 900)
 }
 
 spec fn works(stream: Stream, allowed: Allowed, tried: Plan, deadline: Deadline) -> Bool {
   allowed.permits(tried, stream)
-    and outcome(stream, tried) is some(recovery)
-    and recovery.seconds <= deadline.seconds
+    and seconds_taken(stream, tried) is some(seconds)
+    and seconds <= deadline.seconds
 }
 
 spec fn can_be_met(stream: Stream, allowed: Allowed, deadline: Deadline) -> Bool {
   any tried: Plan { works(stream, allowed, tried, deadline) }
 }
 
-// The backlog's losses end when it's gone, but skipped messages go on expiring after that.
 spec fn lost_by(stream: Stream, tried: Plan, deadline: Deadline) -> Int {
-  (outcome(stream, tried)?.lost else 0) + skipped_lost_by(stream, tried, deadline)
-}
-
-spec fn skipped_lost_by(stream: Stream, tried: Plan, deadline: Deadline) -> Int {
-  trial_of(stream, tried.layout).skipped_lost(tried.retention, deadline.seconds)
+  run = trial_of(stream, tried.layout)
+    .run(tried.read_rate, tried.retention, deadline.seconds, limit: 900)
+  run?.lost else 0
 }
 
 spec fn is_better(stream: Stream, a: Plan, b: Plan, deadline: Deadline) -> Bool {
@@ -79,33 +76,29 @@ pub fn answer(stream: Stream, allowed: Allowed, deadline: Deadline) -> Answer {
 
   found = candidates(stream, allowed, deadline)
   prove every tried: Plan {
-    if allowed.permits(tried, stream) and outcome(stream, tried) is some(recovery) {
-      found.has(Candidate {
-        plan: tried,
-        recovery,
-        skipped_lost: skipped_lost_by(stream, tried, deadline),
-      })
+    if allowed.permits(tried, stream) and seconds_taken(stream, tried) is some(seconds) {
+      run = TrialResult { seconds, lost: lost_by(stream, tried, deadline) }
+      found.has(Candidate { plan: tried, run })
     }
   }
 
-  in_time = found.filter(candidate => candidate.recovery.seconds <= deadline.seconds)
+  in_time = found.filter(candidate => candidate.run.seconds <= deadline.seconds)
   if in_time.min_by(rank) is some(best) { return :best(best.plan) }
   :none_works(
     Deadline.all.first_where(
-      longer => found.any(candidate => candidate.recovery.seconds <= longer.seconds)
+      longer => found.any(candidate => candidate.run.seconds <= longer.seconds)
     )
   )
 }
 
 fn rank(candidate: Candidate) -> (Int, Int, Bool, Int, Int, Int) {
   Plan { layout, read_rate, retention } = candidate.plan
-  lost = candidate.recovery.lost + candidate.skipped_lost
-  (lost, read_rate, layout.splits, layout.partitions, layout.new_readers, retention)
+  (candidate.run.lost, read_rate, layout.splits, layout.partitions, layout.new_readers, retention)
 }
 
 spec fn matches_its_trial(stream: Stream, candidate: Candidate, deadline: Deadline) -> Bool {
-  outcome(stream, candidate.plan) == candidate.recovery
-    and candidate.skipped_lost == skipped_lost_by(stream, candidate.plan, deadline)
+  seconds_taken(stream, candidate.plan) == candidate.run.seconds
+    and lost_by(stream, candidate.plan, deadline) == candidate.run.lost
 }
 
 // Tries every allowed plan. None is skipped as hopeless, since more of a change isn't always
@@ -150,12 +143,11 @@ fn candidates_among(
   }
 
   tried = trial_of(stream, layout)
+  longest = Deadline.fifteen_minutes.seconds
   var found = List<Candidate>()
   for mix in plans {
-    recovery =
-      tried.run(mix.read_rate, mix.retention, Deadline.fifteen_minutes.seconds) else continue
-    skipped_lost = tried.skipped_lost(mix.retention, deadline.seconds)
-    found.push(Candidate { plan: mix, recovery, skipped_lost })
+    run = tried.run(mix.read_rate, mix.retention, deadline.seconds, limit: longest) else continue
+    found.push(Candidate { plan: mix, run })
   }
 
   found

@@ -27,8 +27,9 @@ pub type Trial {
   shifts: List<Shift>,
 }
 
-// After this many seconds, the backlog is 0 for good, and this many of its messages are lost.
-pub data Recovery { seconds: Size, lost: Int }
+// After this many seconds, the backlog is 0 for good. If that's within the deadline, this many
+// messages have been lost by the deadline, including skipped ones.
+pub data TrialResult { seconds: Size, lost: Int }
 
 pub fn Trial.new(take stream: Stream) -> Trial {
   supplies = stream.indexes().map(index => supply(stream.partitions[index], stream.inflow(index)))
@@ -63,7 +64,7 @@ fn Supply.kept_after(self, seconds: Int, retention: Retention) -> Int {
 fn Supply.end_after(self, seconds: Int) -> Int { @end + @inflow * seconds }
 
 // Returns how many skipped messages expire unread by the deadline. No read rate changes that.
-pub fn Trial.skipped_lost(self, retention: Retention, deadline: Size) -> Int {
+fn Trial.skipped_lost(self, retention: Retention, deadline: Size) -> Int {
   @supplies.sum(given => {
     oldest = given.end_after(deadline) - given.kept_after(deadline, retention)
     given.never_read.count(0, min(oldest, given.position))
@@ -72,13 +73,44 @@ pub fn Trial.skipped_lost(self, retention: Retention, deadline: Size) -> Int {
 
 fn Trial.backlogs(self) -> List<Int> { @supplies.map(given => given.end - given.position) }
 
-// Returns none unless, by the deadline, the backlog is 0 and every partition has a reader that
-// isn't sent too much.
-pub fn Trial.run(self, read_rate: ReadRate, retention: Retention, deadline: Size) -> Recovery? {
+// Returns none unless, within `limit` seconds, the backlog is 0 and every partition has a reader
+// that isn't sent too much. A limit beyond the deadline shows which longer deadlines could be met.
+pub fn Trial.run(
+  self,
+  read_rate: ReadRate,
+  retention: Retention,
+  deadline: Size,
+  limit: Size,
+) -> TrialResult? {
+  claim result?.seconds == @seconds_to_clear(read_rate, retention, limit)
+
+  (seconds, lost) = try @clear_backlog(read_rate, retention, limit)
+
+  // The backlog's losses end when it's gone, but skipped messages go on expiring after that.
+  TrialResult { seconds, lost: lost + @skipped_lost(retention, deadline) }
+}
+
+// The time doesn't depend on the deadline, so one run speaks for every deadline up to its limit.
+pub spec fn Trial.seconds_to_clear(
+  self,
+  read_rate: ReadRate,
+  retention: Retention,
+  limit: Size,
+) -> Size? {
+  (try @clear_backlog(read_rate, retention, limit)).0
+}
+
+// Returns how many seconds it takes, and how many of the backlog's messages are lost meanwhile.
+fn Trial.clear_backlog(
+  self,
+  read_rate: ReadRate,
+  retention: Retention,
+  limit: Size,
+) -> (Size, Int)? {
   loads = @shifts[@shifts.size - 1].map(held => held.sum(index => @supplies[index].inflow))
   if try loads.max() >= read_rate { return none }
   var backlogs = @backlogs(), lost = 0
-  for second in 1..=deadline {
+  for second in 1..=limit {
     for index, given in @supplies { backlogs[index] += given.inflow }
     for held in @shifts[min(second, @shifts.size) - 1] { read(edit backlogs, held, read_rate) }
     for index, given in @supplies {
@@ -89,9 +121,7 @@ pub fn Trial.run(self, read_rate: ReadRate, retention: Retention, deadline: Size
       backlogs[index] = kept
     }
 
-    if second >= @shifts.size and backlogs.all(backlog => backlog == 0) {
-      return Recovery { seconds: second, lost }
-    }
+    if second >= @shifts.size and backlogs.all(backlog => backlog == 0) { return (second, lost) }
   }
 
   none

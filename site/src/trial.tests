@@ -9,7 +9,7 @@ fn on_the_stream(
   read_rate: ReadRate,
   retention: Retention,
   deadline: Size,
-) -> Recovery? {
+) -> TrialResult? {
   stream.settings.read_rate = read_rate
   stream.settings.retention = retention
   lost_before = stream.lost()
@@ -22,7 +22,7 @@ fn on_the_stream(
   has_time =
     stream.partitions.all(lane => lane.reader is some(id) and stream.load_on(id) < read_rate)
   if stream.backlog() > 0 or not has_time { return none }
-  Recovery { seconds, lost: stream.lost() - lost_before }
+  TrialResult { seconds, lost: stream.lost() - lost_before }
 }
 
 // The lowest rates that are enough leave readers the least time to share out.
@@ -33,10 +33,8 @@ fn expect_to_match(stream: Stream, spare: Size, retention: Retention) {
   heaviest = loads(calm).max() else 0
   read_rate = (heaviest + spare).clamp(20, 300)
   real = on_the_stream(copy stream, read_rate, retention, 900)
-  skipped_lost = trial.skipped_lost(retention, 900)
-  expect trial.run(read_rate, retention, 900)
-      .map(found => Recovery { ..found, lost: found.lost + skipped_lost })
-    == real.map(found => Recovery { ..found, seconds: max(found.seconds, trial.shifts.size) })
+  expect trial.run(read_rate, retention, 900, limit: 900)
+    == real.map(found => TrialResult { ..found, seconds: max(found.seconds, trial.shifts.size) })
 }
 
 test "a trial matches the stream in any incident" (seed: u32) {
@@ -77,17 +75,17 @@ test "a trial knows how many skipped messages have expired at any second" (
 test "a backlog that's gone in the deadline's last second counts" {
   // P2's 20 × 44 grow by 3 × 44 in the pause, and then go at 100 - 44 a second, which takes 19.
   trial = Trial(Command.rewind(20, 2).tried_on(settled(6)))
-  expect trial.run(100, 120, 22) == Recovery { seconds: 22, lost: 0 }
-  expect trial.run(100, 120, 21) is none
+  expect trial.run(100, 120, 22, limit: 22) == TrialResult { seconds: 22, lost: 0 }
+  expect trial.run(100, 120, 21, limit: 21) is none
 }
 
 test "an empty stream still needs a reader with time to spare" {
   // Reader 3 is sent 80 a second.
-  expect Trial(settled(3)).run(80, 120, 60) is none
-  expect Trial(settled(3)).run(81, 120, 60) is not none
+  expect Trial(settled(3)).run(80, 120, 60, limit: 60) is none
+  expect Trial(settled(3)).run(81, 120, 60, limit: 60) is not none
   var quiet = Stream(6)
   quiet.traffic.percent = 0
-  expect Trial(quiet).run(100, 120, 60) is none
+  expect Trial(quiet).run(100, 120, 60, limit: 60) is none
 }
 
 test "a trial shares out a reader's time as the stream does, even between equal backlogs" {
