@@ -2,7 +2,7 @@
 import ./command { Command }
 import ./forecast { Forecast }
 import ./partition { ReaderId }
-import ./settings { ReadRate, max_retention }
+import ./settings { ReadRate, max_retention, read_rate_step }
 import ./stream { Stream, max_partitions }
 import ./traffic { Key }
 import ./measures {
@@ -258,7 +258,7 @@ fn advise_on_full_partition(stream: Stream) -> Advice? {
     return Advice { finding: :too_few_partitions(busiest), remedy: :grow_to(count) }
   }
 
-  fast_enough = ReadRate.of(stream.inflow(busiest) / 10 * 10 + 10)
+  fast_enough = ReadRate.of((stream.inflow(busiest) / read_rate_step + 1) * read_rate_step)
   Advice {
     finding: :slow_readers(busiest),
     remedy: fast_enough.map(rate => Command.set_read_rate(rate)),

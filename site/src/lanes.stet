@@ -2,6 +2,7 @@
 import icons { Icon }
 import ./partition { Partition }
 import ./session
+import ./stream { Stream }
 import ./track { Layer }
 import ./traffic { Key }
 import ./wording
@@ -79,17 +80,15 @@ view Track(index: Size, lane: Partition, height: Int) {
     <span class="saved" style.left="{percent_along(lane, lane.saved, @retention)}%"></span>
     <span class="cursor" style.left="{percent_along(lane, lane.position, @retention)}%"></span>
     if not session.current.is_being_read(index) {
-      <p class="stall"><span>{why_stalled(lane)}</span></p>
+      <p class="stall"><span>{why_stalled(session.current, index)}</span></p>
     }
   </div>
 }
 
-fn why_stalled(lane: Partition) -> Text {
+fn why_stalled(stream: Stream, index: Size) -> Text {
+  lane = stream.partitions[index]
   id = lane.reader else return "No reader"
-  if not session.current.living_readers().any(reader => reader.id == id) {
-    return "Held by reader {id}, which is dead"
-  }
-
+  if not stream.is_reader_alive(index) { return "Held by reader {id}, which is dead" }
   "Paused {lane.pause_left} s · reader {id} starts at #{lane.position.with_commas()}"
 }
 

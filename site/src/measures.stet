@@ -73,10 +73,9 @@ pub fn lone_source(stream: Stream) -> Size? {
 }
 
 fn has_own_reader(stream: Stream, index: Size) -> Bool {
-  reader = stream.partitions[index].reader else return false
-  if not stream.living_readers().any(living => living.id == reader) { return false }
+  if not stream.is_reader_alive(index) { return false }
   for other, lane in stream.partitions {
-    if other != index and lane.reader == reader { return false }
+    if other != index and lane.reader == stream.partitions[index].reader { return false }
   }
 
   true

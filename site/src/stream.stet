@@ -119,9 +119,12 @@ spec fn Stream.sent_to(self, reader: ReaderId) -> Int {
   })
 }
 
+pub fn Stream.is_reader_alive(self, index: Size) -> Bool {
+  @readers.any(reader => @partitions[index].reader == reader.id and reader.is_alive())
+}
+
 pub fn Stream.is_being_read(self, index: Size) -> Bool {
-  lane = @partitions[index]
-  lane.pause_left == 0 and @readers.any(reader => lane.reader == reader.id and reader.is_alive())
+  @partitions[index].pause_left == 0 and @is_reader_alive(index)
 }
 
 pub fn Stream.living_readers(self) -> List<Reader> { @readers.filter(reader => reader.is_alive()) }

@@ -17,8 +17,14 @@ pub table Key | usual_rate: Size {
   lumen       | 10
 }
 
-pub type Level = Int where 0 <= it <= 400
-pub type FloodRate = Int where 20 <= it <= 400
+pub const min_level = 0
+pub const max_level = 400
+pub const min_flood_rate = 20
+pub const max_flood_rate = 400
+
+// A level is a percentage of the keys' usual rates.
+pub type Level = Int where min_level <= it <= max_level
+pub type FloodRate = Int where min_flood_rate <= it <= max_flood_rate
 
 // A key can be flooded with extra messages, or split, which deals its messages to every partition.
 pub data Traffic {

@@ -1,6 +1,7 @@
 // The sliders that shape the traffic and the readers.
 import ./session
-import ./settings { max_read_rate, read_rate_step }
+import ./settings
+import ./traffic
 import ./wording
 
 pub view Tuning() {
@@ -13,8 +14,8 @@ pub view Tuning() {
       <input
         type="range"
         aria-label="Usual traffic"
-        min="0"
-        max="400"
+        min={traffic.min_level}
+        max={traffic.max_level}
         step="10"
         value={@sent.percent}
         on.input={session.run(:set_traffic(value))}
@@ -24,8 +25,8 @@ pub view Tuning() {
       <input
         type="range"
         aria-label="A flood adds"
-        min="20"
-        max="400"
+        min={traffic.min_flood_rate}
+        max={traffic.max_flood_rate}
         step="10"
         value={@sent.flood_rate}
         on.input={session.run(:set_flood_rate(value))}
@@ -35,9 +36,9 @@ pub view Tuning() {
       <input
         type="range"
         aria-label="A reader reads"
-        min="20"
-        max={max_read_rate}
-        step={read_rate_step}
+        min={settings.min_read_rate}
+        max={settings.max_read_rate}
+        step={settings.read_rate_step}
         value={@chosen.read_rate}
         on.input={session.run(:set_read_rate(value))}
       />
@@ -46,8 +47,8 @@ pub view Tuning() {
       <input
         type="range"
         aria-label="Messages are kept for"
-        min="30"
-        max="300"
+        min={settings.min_retention}
+        max={settings.max_retention}
         step="10"
         value={@chosen.retention}
         on.input={session.run(:set_retention(value))}
@@ -57,8 +58,8 @@ pub view Tuning() {
       <input
         type="range"
         aria-label="Positions are saved every"
-        min="1"
-        max="30"
+        min={settings.min_save_interval}
+        max={settings.max_save_interval}
         value={@chosen.save_interval}
         on.input={session.run(:set_save_interval(value))}
       />

@@ -41,3 +41,15 @@ test "a rebalance can be made to pause every partition" {
   tab.click("Add reader")
   expect tab.count(css(".stall")) == 6
 }
+
+test "each slider goes between its limits" {
+  tab = open_paused()
+  (name, low, high) = each(
+    ("Usual traffic", "0", "400"),
+    ("A flood adds", "20", "400"),
+    ("A reader reads", "20", "300"),
+    ("Messages are kept for", "30", "300"),
+    ("Positions are saved every", "1", "30"),
+  )
+  expect tab.attribute(name, "min") == low and tab.attribute(name, "max") == high
+}
