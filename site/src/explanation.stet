@@ -1,4 +1,4 @@
-// Puts advice and plans into words.
+// Puts advice and commands into words.
 import ./advice { Finding }
 import ./command { Command }
 import ./forecast { Forecast, horizon_seconds }
@@ -92,7 +92,7 @@ fn note_on_full_reader(stream: Stream) -> Text {
 // Without this, the countdown would run with nothing in the backlog to explain it.
 fn note_on_skipped(stream: Stream) -> Text {
   if stream.skipped() == 0 { return "" }
-  " Skipping left {wording.messages(stream.skipped())} to expire unread."
+  " " + wording.left_by_skipping(stream.skipped())
 }
 
 fn note_on_clearing(outlook: Forecast) -> Text {
@@ -103,10 +103,6 @@ fn note_on_clearing(outlook: Forecast) -> Text {
   seconds = outlook.clears_in() else return ""
   " The backlog will be gone in {wording.clock(seconds)}."
 }
-
-// What the planner says when its best plan is to change nothing.
-pub const why_no_change = "The deadline is met as things are, and no allowed change that meets it"
-  + " would lose fewer messages."
 
 // Returns the words for a button that runs this command.
 pub fn label(command: Command) -> Text {

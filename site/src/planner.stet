@@ -77,7 +77,10 @@ view Offer(best: Plan, deadline: Deadline) {
   <section class="offer">
     if @changes.is_empty() {
       <h3>"Nothing needs to change"</h3>
-      <p>{explanation.why_no_change}</p>
+      <p>
+        "The deadline is met as things are, and no allowed change that meets it would lose fewer"
+        " messages."
+      </p>
     } else {
       <h3>"The plan"</h3>
       <ol>
@@ -150,8 +153,8 @@ view LoneSource(index: Size) {
 
 view Skipped() {
   <p class="skipped">
-    "Skipping left {wording.messages(session.current.skipped())} to expire unread. No plan goes back"
-    " for what was skipped, so keeping messages longer only puts that loss off."
+    {wording.left_by_skipping(session.current.skipped())}
+    " No plan goes back for what was skipped, so keeping messages longer only puts that loss off."
   </p>
 }
 

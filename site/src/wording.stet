@@ -25,6 +25,8 @@ pub fn messages(count: Int) -> Text {
   if count == 1 { "1 message" } else { "{count.with_commas()} messages" }
 }
 
+pub fn left_by_skipping(count: Int) -> Text { "Skipping left {messages(count)} to expire unread." }
+
 pub fn describe(what: Happening) -> Text {
   match what {
     :joined => "1 reader joined."
