@@ -49,9 +49,6 @@ p { margin: 0; }
 
 .workbench { display: grid; grid-template-columns: minmax(0, 1fr); gap: 0.75rem; }
 
-/* If what's above changes height, the browser scrolls to keep a table's rows under the pointer. */
-.on-workbench > :not(.workbench) { overflow-anchor: none; }
-
 @media (min-width: 60rem) {
   .workbench { grid-template-columns: minmax(0, 1fr) 22rem; }
 }

@@ -6,15 +6,13 @@ import ./guide { Guide, LessonTabs }
 import ./help { Help }
 import ./planner { Planner }
 import ./session
+import ./steady_table { SteadyArea, SteadyPage }
 import ./summary { Summary }
 import ./transport { Transport }
 import ./tuning { Tuning }
 
 view Page() {
-  // A `:has(:hover)` rule could do without this, but makes every second much slower to draw.
-  var is_on_workbench = false
-
-  <main class.on-workbench={@is_on_workbench} on.keydown={help.press(event)}>
+  <SteadyPage on.keydown={help.press(event)}>
     <header class="masthead">
       <h1>"Message backlog " <span class="muted">"and rebalancing"</span></h1>
       <LessonTabs/>
@@ -25,15 +23,11 @@ view Page() {
     <Summary/>
     <Board/>
     <Charts/>
-    <div
-      class="workbench"
-      on.pointerenter={@is_on_workbench = true}
-      on.pointerleave={@is_on_workbench = false}
-    >
+    <SteadyArea class="workbench">
       <Details/>
       <Tuning/>
-    </div>
+    </SteadyArea>
     if session.is_planning { <Planner/> }
     <tooltips.Tooltips/>
-  </main>
+  </SteadyPage>
 }
