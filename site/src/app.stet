@@ -4,6 +4,7 @@ import ./charts { Charts }
 import ./details { Details }
 import ./guide { Guide, LessonTabs }
 import ./help { Help }
+import ./keyboard
 import ./planner { Planner }
 import ./session
 import ./steady_table { SteadyArea, SteadyPage }
@@ -12,7 +13,7 @@ import ./transport { Transport }
 import ./tuning { Tuning }
 
 view Page() {
-  <SteadyPage on.keydown={help.press(event)}>
+  <SteadyPage on.keydown={keyboard.press(event)}>
     <header class="masthead">
       <h1>"Message backlog " <span class="muted">"and rebalancing"</span></h1>
       <LessonTabs/>

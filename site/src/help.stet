@@ -1,51 +1,33 @@
-// The keyboard's shortcuts, and a dialog that explains the page's words.
+// A dialog that explains the page's words, and lists its shortcuts.
 import icons { Icon }
 import widgets/dialog
 import widgets/shortcuts
+import ./keyboard
 import ./partition { pause_seconds }
 import ./session
 import ./stream { timeout_seconds }
 
-type Shortcut = play | step | go_on | add_reader | start_over | help
-
-const commands: List<shortcuts.Command<Shortcut>> = [
-  shortcuts.Command { id: Shortcut.play, label: "Play or pause", keys: "p" },
-  shortcuts.Command { id: Shortcut.step, label: "Step one second", keys: "s" },
-  shortcuts.Command { id: Shortcut.go_on, label: "Take the lesson's next step", keys: "n" },
-  shortcuts.Command { id: Shortcut.add_reader, label: "Add a reader", keys: "a" },
-  shortcuts.Command { id: Shortcut.start_over, label: "Start the lesson over", keys: "shift+r" },
-  shortcuts.Command { id: Shortcut.help, label: "Show this help", keys: "?" },
-]
-
-var listener = shortcuts.Listener()
-var is_open = false
-
-pub fn press(event: KeyEvent) {
-  // The planner keeps its keys to itself, but one still gets here if nothing has the focus.
-  if session.is_planning { return }
-  shortcut = @listener.press(event, commands) else return
-  match shortcut {
-    :play => session.toggle_playing()
-    :step => session.step()
-    :go_on => if session.lesson_step?.next is some(command) { session.run(command) }
-    :add_reader => session.run(:add_readers(1))
-    :start_over => session.open(session.chosen)
-    :help => @is_open = true
-  }
-}
-
 pub view Help() {
-  <button class="icon" aria-label="Help" data-tip="How it works" on.click={@is_open = true}>
+  <button
+    class="icon"
+    aria-label="Help"
+    data-tip="How it works"
+    on.click={session.set_showing_help(true)}
+  >
     <Icon name={icons.book_open}/>
   </button>
-  if @is_open {
-    <dialog.Dialog class="help" aria-label="How it works" on.close={@is_open = false}>
+  if session.is_showing_help {
+    <dialog.Dialog
+      class="help"
+      aria-label="How it works"
+      on.close={session.set_showing_help(false)}
+    >
       <header>
         <h2>"How it works"</h2>
-        <button on.click={@is_open = false}>"Close"</button>
+        <button on.click={session.set_showing_help(false)}>"Close"</button>
       </header>
       <Glossary/>
-      <shortcuts.Sheet commands={commands}/>
+      <shortcuts.Sheet commands={keyboard.commands}/>
     </dialog.Dialog>
   }
 }

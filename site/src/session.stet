@@ -22,6 +22,8 @@ pub var speed = Speed.normal
 // While the planner is open the clock waits, whether it's playing or paused.
 pub var is_planning = false
 
+pub var is_showing_help = false
+
 pub live current = @run_so_far.stream
 pub live lesson_step = @step_index.map(index => @chosen.steps()[index])
 pub live outlook = Forecast(@current)
@@ -42,6 +44,8 @@ pub fn run(command: Command) {
 }
 
 pub fn set_planning(is_open: Bool) { @is_planning = is_open }
+
+pub fn set_showing_help(is_open: Bool) { @is_showing_help = is_open }
 
 // A plan is never part of the script, even if it makes the very change that comes next.
 pub fn apply(offered: Plan) {
