@@ -75,7 +75,7 @@ view Tip(outcome: Outcome) {
   task open_for_a_while {
     await sleep(300ms)
     @is_open = true
-    while await Window.wait_for_input(false) {}
+    await wait_for_press_or_scroll()
     @is_open = false
   }
 
@@ -96,6 +96,15 @@ view Tip(outcome: Outcome) {
         "{outcome.backlog.with_commas()} waiting, {outcome.lost.with_commas()} lost"
       </span>
     </floating.Panel>
+  }
+}
+
+// `wait_for_input` waits for a press, a scroll or a key, and returns whether it was a key. Its
+// argument says whether to keep Escape from the rest of the page.
+fn wait_for_press_or_scroll() {
+  loop {
+    was_key = await Window.wait_for_input(takes_escape: false)
+    if not was_key { return }
   }
 }
 

@@ -1,9 +1,16 @@
 // The readers, and the wires that tie each partition to its own.
 import icons { Icon }
+import ./partition { ReaderId }
 import ./session
 import ./stream { Reader }
 import ./wording
 import ./measures
+
+// readers.css has a color for each of `tone-0` to `tone-7`, which are the look's chart colors.
+const tone_count = 8
+
+// A reader's card and its wires share a color. Ids go on rising, so the colors come round again.
+fn tone(reader: ReaderId) -> Int { reader % tone_count }
 
 // The partitions and the readers each share the picture's height equally, so the ends of a wire
 // follow from their places in the two lists.
@@ -15,7 +22,7 @@ pub view Wires() {
         from = middle_of_row(index, session.current.partitions.size)
         to = middle_of_row(place, session.current.readers.size)
         <path
-          class="wire tone-{(lane.reader else 0) % 8}"
+          class="wire tone-{tone(session.current.readers[place].id)}"
           class.stalled={not session.current.is_being_read(index)}
           d="M0 {from}C60 {from} 40 {to} 100 {to}"
         />
@@ -39,7 +46,7 @@ view Card(reader: Reader) {
   live percent = @load * 100 / session.current.settings.read_rate
 
   <li
-    class="reader tone-{reader.id % 8}"
+    class="reader tone-{tone(reader.id)}"
     class.dead={not reader.is_alive()}
     class.idle={@held.is_empty()}
     class.full={measures.is_too_much(session.current, @load)}
