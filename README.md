@@ -1,253 +1,181 @@
 # Message backlog and rebalancing
 
-A console over a simulated message stream, for showing why adding readers doesn't always clear a
-backlog. Each partition is a lane in which messages drift toward the edge where they expire. The
-page counts down to the first loss, names the cause, and offers a remedy, or a whole plan for a
-deadline.
+This page lets a messaging team show customers why adding readers doesn't always clear a backlog.
+It simulates a stream whose messages are split by key into ordered lanes, called partitions. Each
+partition has one reader, and keeps its messages for a limited time. The page counts down to the
+moment when unread messages expire, names the cause, and offers a remedy.
 
 It's written in Stet, whose pages are experimental. It has no server, and saves nothing.
 
-    stet run --watch    # serves it, and prints the address (needs Node 22.15 or later)
+    stet run --watch    # serves the page, and prints its address (needs Node 22.15 or later)
     stet test           # a few of the tests need Chromium
     stet prove
     stet release        # writes the site to site/dist
 
-## Using it
+## An example
 
-Pick one of the five lessons along the top and follow its blue button, or take over at any time:
+The page opens on the Hot key lesson, where the key acme is flooding partition P0.
 
-- Click a key to flood it. The Keys table marks the overloaded ones, and can split them.
-- Add readers or partitions. **Stop** shuts a reader down cleanly, and **Kill** crashes it.
-- Rewind or skip every partition from the toolbar, or just one from the Positions table.
-- Press **Plan a recovery**, beside the advice, to see what would clear the backlog by a deadline.
-- Pause, step or speed up the clock, and change the rates under Settings.
-- Press `?` for a glossary and the shortcuts.
+1. Press **Pause**, and then **Start over**. The clock says 3:00, the backlog is 5,280, and the
+   countdown says 2:39.
+2. Press the blue **Add 5 readers**. The countdown only rises to 3:53, and two readers sit idle,
+   because P0 can't have more than one.
+3. Press the blue **Split the key acme**. The countdown says "Safe", and the advice says that the
+   backlog will be gone in 1:28. The price is that acme's messages lose their order.
 
-## Adding several readers
+There are five lessons, and you can take over at any time. Click a key to flood it, or split it in
+the Keys table. Add readers or partitions. **Stop** shuts a reader down cleanly, and **Kill**
+crashes it. Rewind or skip every partition from the toolbar, or one from the Positions table. You
+can also step or speed up the clock, change the rates under Settings, and press `?` for help.
+Opening a lesson or starting over discards the stream without asking.
 
-Several new readers are always that many presses of **Add reader** in the same second, each with its
-own rebalance. That goes for the chart, the advice, plans and the lessons' buttons, and "fewest"
-means fewest presses. Only the readers that a lesson opens with are dealt their partitions together.
+## The three main rules
 
-After a button adds several, the log has each join, and then a total, which is also the line above
-the lanes. That names or counts every partition that the button moved, once each. For a plan, it
-includes those that were given out as the stream grew.
+These come from SPEC.md. Here and below, a proof covers the answers that the code gives, and doesn't
+rule out a crash or a hang. Two things are always only tested. One is the page itself: the values
+that it passes on, and what it draws and says. The other is the trial runs by which the advice and
+the planner judge a change. The proofs take their results on trust.
 
-## Skipping to the newest message
+**1. A partition never has two readers at once, and a new reader starts from its last saved
+position.** If that position has expired, it starts from the oldest message.
 
-A skip answers "Can't we just jump past the backlog?" It moves a partition's saved position, and its
-reader's place, to just after its newest message, so its backlog is 0. The partition keeps its
-reader and pauses for 3 seconds, as after a rewind. It works where the reader is dead, or there's
-none. **Skip all** skips every partition that has a backlog, and leaves the others alone. A button
-with nothing to skip is disabled. Each press makes one log entry, and leaves the lesson's script.
-Neither the advice nor the planner offers a skip.
+It's proved that a partition names at most one reader, who is a current member, that no two readers
+share a name, and that anyone else reads nothing. No partition is read faster than one reader can
+read, and reading never passes over a message that's still kept. The starting place is proved for a
+join, a stop, a timeout and a new partition. A living reader saves as it lets go. A dead one neither
+reads nor saves, never comes back, and is dropped when its time is up.
 
-A skip deletes nothing and reads nothing. So a skipped message that nobody had read is still unread,
-and **it's lost when it expires**, like any other. The countdown and the planner's figures count it.
-A later rewind counts back from the saved position, as usual, and can save such a message. Reading
-it then isn't a repeat.
+**2. Messages that expire unread are counted exactly.** A message that was read once isn't lost,
+even if it expires while it waits to be read again.
+
+It's proved that the partitions get as many messages as the keys send, and that each is counted
+once, as read, lost or still unread. Each second expires just those that have been kept for the set
+time, and loses just those that nobody had read. No command changes the lost count, or which
+messages have been read. The keys' rates and each key's share of a backlog are only tested. Two
+models that follow every message check the counts as well.
+
+**3. Adding readers is never advised when the backlog comes from one partition that already has its
+own reader,** whatever is happening elsewhere. The backlog "comes from" a partition that has more
+than three quarters of it. Its "own reader" is one that's alive and holds no other partition.
+
+It's proved that in this state the advice neither calls for readers nor has a button for them, and
+that the offered plan adds none. The lessons' buttons are only tested.
+
+## How the stream behaves
+
+Time moves in whole seconds, and rates are steady. There are 12 keys, and at most 8 partitions and
+10 readers. Partitions can't be removed. A reader shares its time equally among the partitions that
+need it, and saves at the set interval. A partition that moves, is rewound or is skipped pauses for
+3 seconds. The sharing, the interval and the length of a pause are only tested.
+
+**A rebalance moves as few partitions as it can.** It evens out their number, and not their traffic.
+It's proved that the result is even, and that no even one takes fewer moves. What the log says of it
+is only tested. A killed reader keeps its partitions for 6 seconds, or until the next rebalance.
+
+**Adding several readers is the same as pressing "Add reader" that many times in one second,** each
+with its own rebalance. That goes for the chart, the advice, plans and lessons, so their figures
+come true by pressing, and "fewest" means fewest presses. Only a lesson's opening readers are dealt
+their partitions together. After a button adds several, the log lists each join and then a total,
+which is also the line above the lanes. The total counts each partition that moved once, including
+those that a plan's growth moved. All of this is only tested.
+
+**A rewind counts back from the saved position,** so whatever wasn't saved is read again too. It's
+proved that nothing else moves a saved position back, that no reader is ever behind it, and that
+rewinding one partition changes no other. How far it goes is only tested.
+
+**A skip moves a partition's saved position to just after its newest message,** even if its reader
+is dead or it has none. It's proved that the partition then has no backlog, keeps any reader and
+starts its pause, and that the other partitions, and any with no backlog, are untouched. Whoever
+takes over starts no earlier than the skip, unless there's been a rewind. It's also proved that
+neither the advice nor a plan ever offers a skip. Each press makes one log entry and leaves the
+lesson's script, and a button with nothing to skip is disabled, which is only tested.
+
+A skip deletes nothing and reads nothing. So a skipped message that nobody had read is lost when it
+expires, under rule 2, and the countdown can run while the backlog is 0. A rewind can still save it,
+and reading it then isn't a repeat. The lanes draw such messages in pink, the planner's figures
+include them, and the advice gives their count, which is only tested.
+
+**The countdown is exact if nothing is changed, and "Safe" means that nothing will be lost.** It's
+proved that the first loss within 15 minutes is found, that each countdown ends at the very second
+of its loss, and that a safe stream never loses a message. The backlog's forecast is only tested. So
+is the rest: every partition with a loss due in 15 minutes has a countdown, a stream that clears
+without loss is called safe, and 0:00 shows only while messages are being lost.
+
+## What the advice says
+
+A rate is "too much" if it's at least what a reader can read, since a reader with no time to spare
+never recovers from a pause. So there can be advice while the countdown says "Safe". Losses are
+counted over the next 15 minutes. The first of these cases that applies decides the advice.
+
+1. **There are no readers.** It asks for some.
+2. **A dead reader holds a partition.** It says so, and has no button. That's proved.
+3. **A partition is too much for one reader.** It blames a key, too few partitions or slow readers.
+   It's proved that it does so only then, and asks for no readers. Which it blames, and the remedy,
+   are only tested. It only splits an "overloaded" key, which is an unsplit one in such a partition
+   that's too much by itself or sends at least twice the average. It may blame slow readers when
+   splitting isn't enough. Growing or splitting can overload a reader, and bring a loss closer until
+   more are added.
+4. **Keeping messages for 5:00 would lose fewer, and none but skipped ones,** and no reader is sent
+   too much. It offers that. It's proved that it's offered only then, and always is if there's a
+   backlog and a loss is coming. The proof goes by counts, so it's only tested that the ones still
+   lost are the skipped ones. Their loss can only be put off, so it isn't offered for their sake.
+5. **A partition with its own reader has more than half of the backlog.** Unless rule 3 forbids
+   them, it asks for readers as below, but only if more would lose fewer messages. Otherwise it says
+   "Another can't help it". It's proved that it says that only of such a partition, asks for
+   readers only if they'd lose fewer, and has a button whenever they would and rule 3 allows it.
+6. **A reader is sent too much.** It asks for the fewest readers that end the overload, and saving
+   messages may take more after that. This is only tested.
+7. **More readers would lose fewer messages.** It asks for the fewest that lose the least. It's
+   proved that it never just says "The readers will catch up" before such a loss. The number is only
+   tested.
+
+Otherwise it says that the readers are keeping up, or will catch up. It's proved that it never asks
+for a reader that would sit idle. That's so even where a join could spare a pause, as it can just
+after a spare reader is killed if rebalances pause every partition.
 
 ## Planning a recovery
 
-The planner answers "What would it take to clear this in five minutes?" While it's open, the stream
-stands still and can't be changed. It opens at 5:00 with every switch on, each time. Pick a deadline
-of 1:00, 2:00, 5:00, 10:00 or 15:00, and switch off any change that the customer wouldn't accept. A
-plan is any mix of the rest, or none, made in the same second and in this order:
+**Plan a recovery** answers "What would it take to clear this in five minutes?" While it's open, the
+stream stands still and can't be changed. It always opens at 5:00 with every switch on. Pick a
+deadline of 1:00, 2:00, 5:00, 10:00 or 15:00, and switch off any change that the customer wouldn't
+accept. A plan is any mix of the rest, or none, made in one second and in this order:
 
-1. Split all the keys that are now marked overloaded.
+1. Split all the keys that are now overloaded.
 2. Read faster, at any higher rate that the slider offers.
-3. Keep messages for 5:00.
-4. Grow to more partitions, up to 8, in one rebalance.
-5. Add readers, one after another, up to one living reader for each partition. None are added if the
-   backlog comes from one partition that has a living reader of its own, judged before any change.
+3. Keep messages for 5:00. A plan counts losses only to its deadline, so it may do this for skipped
+   messages, and the planner then says that their loss is only put off.
+4. Grow to more partitions, in one rebalance.
+5. Add readers, up to one living reader for each partition. Rule 3 is judged before any change, so a
+   plan may replace a killed reader even before it's dropped.
 
 A plan works if, at the deadline, the backlog is 0 and every partition has a reader that isn't sent
-too much. Of those that work, the planner offers the one that loses the fewest messages by then. One
+too much. **The planner offers the working plan that loses the fewest messages by then,** though one
 that misses the deadline may lose fewer. Ties go to the lowest read rate, then no splitting, then
-the fewest partitions, then the fewest readers, then keeping messages no longer than now.
+the fewest partitions, then the fewest readers, then keeping messages no longer than now. If none
+works, it names the shortest longer deadline that the same switches could meet, or says that none
+could. **Apply plan** makes the changes, and leaves the lesson's script.
 
-It shows the plan's changes, the time from which the backlog stays at 0, how many more messages are
-lost, and whose order is broken, beside what happens if nothing changes. **Apply plan** makes the
-changes and leaves the lesson's script. If no plan works, the planner names the shortest longer
-deadline that could be met with the same switches, or says that none could.
+There can be nearly 4,000 plans, so each gets a quick trial run, and an answer takes under a second
+in Chromium. It's proved that the offered plan is allowed, and that the answer is right by those
+trials. Whether a plan really works, what it loses and which keys are overloaded are only tested. A
+slow model runs every plan on the stream itself, and has to give the same answer.
 
-## The rules, and how each is checked
+**A plan's figures are exactly what happens if it's applied and nothing else changes.** The planner
+shows them beside those for changing nothing. It's proved that the backlog and the loss are the
+stream's own at the deadline, and that the backlog is 0 from the time given until then, and not a
+second earlier. It's only tested that it stays 0 afterward, that the changes made are those listed,
+and that the right keys are said to lose their order.
 
-The proofs are about the answers that the simulation, the advice and the planner give. They don't
-rule out a crash or a hang. Two more things are only tested, for all of the rules:
+## Tables and tooltips
 
-- **The page:** that it passes on the right values, and what it draws and says.
-- **Trial runs:** the advice and the planner judge a change by simulating it ahead of time. The
-  proofs take each trial's result on trust, and tests check it against what then happens.
-
-**A partition never has two readers at once.** A partition has room for one reader's name.
-
-- Proved: no two readers share a name, the name is always a current member's, and anyone else who
-  tries to read gets nothing. No partition is read faster than one reader can read. Reading never
-  passes over a message that's still kept.
-- Only tested: how a reader that's short of time shares it out, and how long a pause lasts.
-
-**A new reader starts from the last saved position,** or from the oldest message if that position
-has expired.
-
-- Proved: that holds for a join, a stop, a timeout and a new partition. The last save is the place
-  that a living reader had reached when it let go, or what a dead one had saved before it died. A
-  dead reader neither reads nor saves, never comes back, and is dropped when its time is up.
-- Only tested: that readers save at the set interval, and how far back a rewind goes.
-
-**A skip leaves its partition with no backlog, and changes no other partition.**
-
-- Proved: a skipped partition has no backlog, has saved its newest position, keeps its reader, and
-  starts a 3-second pause if it has one. Every other partition, and any that had no backlog, is left
-  just as it was. Neither the advice's button nor a plan is ever a skip.
-- Only tested: the log's entry, and which buttons are disabled.
-
-**Whoever takes over a skipped partition starts no earlier than the skip,** unless it has been
-rewound since.
-
-- Proved: a skip saves its position, nothing but a rewind moves a saved position back, and no reader
-  is ever behind it. A rewind of one partition changes no other.
-
-**Messages that expire unread are counted exactly.**
-
-- Proved: each second, the partitions get as many messages as the keys send. Each message is counted
-  once, as read, lost or still unread. A second expires just the messages that have been kept for
-  the set time, and adds to the lost just those that nobody had read, even if a reader times out in
-  it. That includes those that were skipped. No command, such as a join, a kill, a rewind or a skip,
-  changes the lost count, or which messages have been read.
-- Only tested: the keys' rates, how much of a backlog is each key's, and the count of skipped
-  messages that's shown. Two models that follow every message, of a partition and of the whole
-  stream, check the counts as well.
-
-**Adding readers is never advised when the backlog comes from one partition that already has its
-own reader.** The backlog "comes from" a partition when more than three quarters of it is there.
-No readers are advised then, whatever is happening in the other partitions.
-
-- Proved: in that state, the advice neither calls for readers nor has a button that adds them. It
-  only says "Another can't help it" of a partition that has its own reader and more than half of the
-  backlog.
-- Only tested: the lessons' buttons.
-
-**Nor are readers advised while a dead reader holds a partition, or a partition is too much for any
-one reader,** unless there are no readers at all.
-
-- Proved: that rule. While a dead reader holds a partition, the advice says so and has no button. It
-  only blames a key, too few partitions or slow readers when a partition is too much for one reader.
-- Only tested: which of those three it blames, and the remedy that it offers. It may blame slow
-  readers when splitting alone isn't enough. One remedy may not be enough: growing or splitting can
-  overload a reader, and bring a loss closer until more are added.
-
-**Otherwise, readers are advised when one is sent too much, or when more would lose fewer messages**
-in the next 15 minutes. In the first case the advice asks for the fewest that end the overload, and
-saving messages may take more after that. In the second, it asks for the fewest that lose the least.
-There are two exceptions:
-
-1. If no reader is sent too much, and keeping messages longer would lose fewer, and none but skipped
-   ones, that's advised instead.
-2. If a partition with its own reader has more than half of the backlog, readers are only advised
-   when more would lose fewer messages.
-
-How that's checked:
-
-- Proved: the second exception. And if a loss is coming that more readers would make smaller, the
-  advice never just says "The readers will catch up". Nor does it say "Another can't help it" with
-  no button, unless the backlog comes from that partition. It considers, and asks for, no more than
-  one reader for each partition.
-- Only tested: that it asks for the right number of readers, and that they're advised when one is
-  sent too much. The tests cover steady load, and the time after a surge.
-
-**A skipped message never stops the advice from keeping messages longer, where that would save all
-the others.** It isn't advised when only skipped ones are at stake.
-
-- Proved: it's advised only if every partition has a living reader that isn't sent too much, and in
-  a trial run it loses fewer in 15 minutes, and no more than the count of skipped messages. If so,
-  it always is advised while there's a backlog and a loss is coming.
-- Only tested: that count, and that the ones then lost are the skipped ones.
-
-**The countdown is exact, and "Safe" means that nothing will be lost,** if nothing is changed.
-
-- Proved: the first loss is found if it's within 15 minutes, and every countdown ends at the very
-  second of its loss. A stream that's called safe never loses a message, however long it runs.
-- Only tested: that every other partition with a loss due in 15 minutes has a countdown too, that a
-  stream whose backlog clears without a loss is called safe, the forecast of the backlog, and that
-  0:00 shows only while messages are being lost.
-
-**What the chart and the advice say of more readers comes true if "Add reader" is pressed that many
-times in that second,** and nothing else is changed. A rebalance has room for only one newcomer, so
-there's no other way for readers to join.
-
-- Only tested: on random streams, that adding several leaves the same stream as the presses do,
-  and that the chart's columns, the advice's number and a plan's figures are what presses give.
-
-**A rebalance moves as few partitions as it can.**
-
-- Proved, for any number of partitions and readers: the new assignment is even, and no even one
-  takes fewer moves.
-- Only tested: what the log says of the moves.
-
-**A plan's figures are exactly what happens if it's applied and nothing else changes.** They come
-from running a copy of the stream with the plan applied, and so do those for changing nothing.
-
-- Proved: the backlog and the loss are the stream's own at the deadline. The backlog is 0 from the
-  time that's given until the deadline, and isn't 0 a second earlier.
-- Only tested: that it stays 0 after the deadline, that the changes made are the ones listed, and
-  which keys are said to lose their order.
-
-**No plan adds readers while the backlog comes from one partition that has a living reader of its
-own.**
-
-- Proved: in that state, applying the plan that's offered leaves no reader that wasn't there before.
-
-**No allowed plan that works is better than the one offered, and the planner says that none works
-only when that's true.** There can be nearly 4,000 plans, so each gets a quick trial run that only
-counts messages. At the limits, an answer takes under a second in Chromium, as measured by hand.
-
-- Proved: the plan that's offered is allowed, and is the best of those that work in their trial
-  runs. If none is offered, then none worked in its trial, and any longer deadline that's named is
-  the shortest that one met. If none is named, none was met.
-- Only tested: whether a plan really works and how much it loses, since the trial decides both, and
-  which keys are overloaded. A slow model runs every plan on the stream itself, in random incidents,
-  and has to give the same answer.
+Both of these rules are only tested.
 
 **A click in a table acts on the row that the pointer came to rest on.** While the pointer is over
-the rows of the Keys or Positions table, or a row's menu is open under it, they keep their order and
-their figures go on changing. A new row goes at the end. They're sorted again when it leaves.
+the rows of the Keys or Positions table, or over a row's menu, they keep their order and their
+figures go on changing. A new row goes at the end. They're sorted again when the pointer leaves.
 
-- Only tested: with each column's order, with a finger, and as the picture above changes height.
-
-**A column's tooltip gives its present figures,** by pointer or by keyboard. It stays open while
-keys run the clock, and closes at Escape, a press or a scroll. That's only tested.
-
-## What I decided where the brief is silent
-
-- A partition has its "own reader" if that reader is alive and holds no other. So a plan may replace
-  a killed reader, even before it's dropped.
-- A reader that would sit idle is never advised. That's so even just after a spare reader is killed,
-  when a rebalance pauses every partition, and a join could spare one pause and a few messages.
-- If the readers have time to spare but would catch up too late, the advice is to keep messages for
-  longer, provided that none but skipped ones are then lost in the next 15 minutes. Otherwise it's
-  to add the fewest readers that lose the least in that time.
-- A rate is "too much" if it's at least what a reader can read, since a reader with no time to spare
-  never recovers from a pause. So there can be advice while the countdown says "Safe".
-- A key that isn't split is "overloaded" if its partition is too much for a reader, and the key
-  either is too much by itself or sends at least twice the average. The advice splits no other key.
-- Skipped messages that nobody had read count as lost when they expire, and not at the skip. So the
-  countdown can run while the backlog is 0. Their lane draws them in pink, and the advice counts
-  them.
-- Keeping messages longer only puts off the loss of skipped ones. The advice doesn't offer it for
-  their sake. A plan may, since it counts losses only to its deadline, and the planner then says
-  that the loss is only put off.
-- A rewind counts back from the saved position, so whatever wasn't saved is read again as well.
-- Opening a lesson or starting over discards the stream that's on show, without asking.
-- Time moves in whole seconds, and rates are steady. So the countdown is exact, if nothing is
-  changed. It looks 15 minutes ahead.
-- A partition that moves, is rewound or is skipped pauses for 3 seconds. A killed reader keeps its
-  partitions for 6 seconds, or until the next rebalance. A living one saves before it hands a
-  partition over.
-- Assignment evens out the number of partitions, and not their traffic. A reader shares its time
-  equally among those of its partitions that need it.
-- A message that was read once isn't lost, even if it expires while it waits to be read again.
-- There are 12 keys, and at most 8 partitions and 10 readers. Partitions can't be removed.
+**A chart column's tooltip gives its present figures,** by pointer or by keyboard. It stays open
+while keys run the clock, and closes at Escape, a press or a scroll.
 
 ## Known limits
 
@@ -266,17 +194,21 @@ It's all in site/src. These files have the rules, and no state or views:
 
 | File | Job |
 |-|-|
-| traffic | Keys, their rates, and the partitions that they go to |
-| partition, unread | One lane's messages, positions and counts, and which messages nobody has read |
+| traffic, settings | The keys, their rates and partitions, and the sliders' limits |
+| partition, unread | One lane's messages and positions, and which of them nobody has read |
 | assignment, rebalancing, reading | Who gets a partition, how it's handed over, and how it's read |
-| stream, command | The whole simulation, and what can be done to it |
-| forecast, advice | The countdown, and the diagnosis |
-| plan, trial, recovery | The plans that are allowed, a quick run of each, and the choice among them |
+| stream, stream/clock, stream/group | The whole simulation, what a second does to it, and how its readers change |
+| command, button, happening | What can be done to a stream, what a button's press does, and the log's entries |
+| measures, advice | What's overloaded or behind, and what to do about it |
+| forecast, group_sizes, recording | The countdown, the chart's columns, and the last few minutes |
+| plan, trial, recovery, plan_figures | The allowed plans, a quick run of each, the choice among them, and its figures |
+| lesson, explanation, wording, track | The lessons' scripts, the advice's words, other wording, and a lane's geometry |
 
-session.stet has the page's state, and app.stet lays out the views. The longer lemmas are in
-site/src/proofs.
+The page's state is in session.stet, its shortcuts are in keyboard.stet, and app.stet lays out the
+views, which are the other files. The longer lemmas are in proofs/. The tests share helpers.tests
+and page_helpers.tests.
 
-Of Stet's parts, it uses the look, icons, data_table, tabs, menus, tooltips, dialog and shortcuts.
-It leaves out toasts, because a presenter needs the last event to stay on screen while explaining
-it. The chart's columns draw their own tooltip in a floating panel. Stet's keeps the text that it
-opened with, and both it and the hover card close at the keys that run the clock.
+Of Stet's parts, the page uses the look, icons, data_table, tabs, menus, tooltips, dialog and
+shortcuts. It leaves out toasts, because a presenter needs the last event to stay on screen. The
+chart draws its own tooltip in a floating panel, because Stet's keeps the text that it opened with,
+and both it and the hover card close at the keys that run the clock.

@@ -1,5 +1,7 @@
-import test_tabs { BrowserTab, css, role }
-import ./page_helpers { countdown, go_on, open_lesson, repeated, step, totals, verdict }
+import test_tabs { css, open_tab, wait }
+import ./page_helpers {
+  backlog, clock, countdown, go_on, open_lesson, repeated, step, totals, verdict,
+}
 
 with test_tabs
 
@@ -11,6 +13,18 @@ test "hot key: readers only buy time, and splitting is safe" {
   expect countdown(tab) == "3:53" and tab.count(css(".reader.idle")) == 2
   go_on(tab)
   expect countdown(tab) == "Safe" and tab.is_visible("3 of 3")
+}
+
+test "the example in README.md runs as shown" {
+  tab = open_tab("/")
+  wait(2s)
+  for button in ["Pause", "Start over"] { tab.click(button) }
+  expect (clock(tab), backlog(tab), countdown(tab)) == ("3:00", "5,280", "2:39")
+  tab.click(css(".guide .primary", text: "Add 5 readers"))
+  expect countdown(tab) == "3:53" and tab.count(css(".reader.idle")) == 2
+  tab.click(css(".guide .primary", text: "Split the key acme"))
+  expect countdown(tab) == "Safe"
+  expect tab.has_text(css(".verdict p"), "The backlog will be gone in 1:28.")
 }
 
 test "too few readers: adding them is advised, and works" {
