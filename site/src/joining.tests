@@ -1,5 +1,5 @@
 // Wherever the page offers or forecasts several new readers, it gives what as many presses give.
-import test_tabs { BrowserTab, css, role }
+import test_tabs { BrowserTab, css }
 import ./button
 import ./command { Command }
 import ./group_sizes { Outcome, outcomes_by_group_size }

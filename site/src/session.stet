@@ -5,7 +5,6 @@ import ./command { Command }
 import ./forecast { Forecast }
 import ./lesson { Lesson }
 import ./plan { Plan }
-import ./stream { Stream }
 
 pub table Speed | factor: Int {
   normal        | 1

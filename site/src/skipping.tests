@@ -1,5 +1,5 @@
 // A skip, as a presenter sees it.
-import test_tabs { BrowserTab, css, role }
+import test_tabs { BrowserTab, css }
 import ./page_helpers {
   backlog, countdown, go_on, lane_backlogs, latest, left_script, lost, open_lesson, repeated, step,
 }

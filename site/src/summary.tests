@@ -1,4 +1,4 @@
-import test_tabs { BrowserTab, css, open_tab, role, wait }
+import test_tabs { css, open_tab, wait }
 import ./page_helpers {
   backlog, countdown, lane_backlogs, latest, lost, open_lesson, open_paused, step, totals, verdict,
 }

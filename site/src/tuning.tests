@@ -1,4 +1,4 @@
-import test_tabs { css, role }
+import test_tabs { css }
 import ./page_helpers { countdown, latest, open_paused, step }
 
 with test_tabs
