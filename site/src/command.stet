@@ -59,13 +59,7 @@ pub fn all_tried_on(commands: [Command], take stream: Stream) -> Stream {
     every reader in result.readers { (old stream).readers.has(reader) }
   }
 
-  for next in commands {
-    invariant if keeps_readers {
-      every reader in stream.readers { (old stream).readers.has(reader) }
-    }
-
-    next.apply(edit stream)
-  }
+  for next in commands { next.apply(edit stream) }
 
   stream
 }

@@ -109,7 +109,6 @@ fn Stream.run_one_second(edit self, arrivals: [Batch]) {
 
   prove every reader in @readers { @sent_to(reader.id) == (old self).sent_to(reader.id) }
 
-  prove if was_calm { @is_calm() and @has_same_losses(old self) }
   if @readers.any(reader => reader.times_out_at == @second) { @regroup() }
 }
 

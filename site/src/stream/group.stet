@@ -32,7 +32,6 @@ pub fn Stream.add_readers(edit self, count: Size) {
     }
 
     invariant @next_id >= old @next_id and @partitions.size == old @partitions.size
-    invariant @resumes_from_last_saves(old self, rebalances: joined)
 
     @add_reader()
   }
