@@ -1,14 +1,14 @@
 // Works out why there's a backlog, and what would help.
 import ./command { Command }
 import ./forecast { Forecast }
-import ./partition { ReaderId }
-import ./settings { ReadRate, max_retention, read_rate_step }
-import ./stream { Stream, max_partitions }
-import ./traffic { Key }
 import ./measures {
   full_reader, has_most_with_own_reader, is_source_with_own_reader, is_too_much, lone_majority,
   lone_source, overloaded_keys,
 }
+import ./partition { ReaderId }
+import ./settings { ReadRate, max_retention, read_rate_step }
+import ./stream { Stream, max_partitions }
+import ./traffic { Key }
 
 pub type Finding =
   | keeping_up

@@ -60,7 +60,6 @@ pub fn all_tried_on(commands: [Command], take stream: Stream) -> Stream {
   }
 
   for next in commands { next.apply(edit stream) }
-
   stream
 }
 

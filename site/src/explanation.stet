@@ -2,11 +2,11 @@
 import ./advice { Finding }
 import ./command { Command }
 import ./forecast { Forecast, horizon_seconds }
+import ./measures
 import ./partition { ReaderId }
 import ./stream { Stream }
 import ./traffic { Key }
 import ./wording
-import ./measures
 
 pub data Explanation { title: Text, detail: Text }
 

@@ -4,11 +4,11 @@ import ./button
 import ./command { Command }
 import ./group_sizes { Outcome, outcomes_by_group_size }
 import ./helpers { advice_for, busiest_inflow, in_random_incident, loads, opened, pressed }
-import ./stream { PartitionCount, Stream }
 import ./page_helpers {
   all_but_readers, countdown, flip, go_on, lane_backlogs, latest, offered, open_lesson, step,
   totals,
 }
+import ./stream { PartitionCount, Stream }
 
 fn backlog_in_two_minutes(take stream: Stream) -> Int {
   stream.run(120)

@@ -1,11 +1,11 @@
 // The keys, ranked by how much of the backlog each has caused.
 import fields
 import extra/data_table { column }
+import ./measures
 import ./session
 import ./steady_table { SteadyTable }
 import ./stream { Stream }
 import ./traffic { Key }
-import ./measures
 
 pub data KeyRow { sender: Key, partition: Text, rate: Int, backlog: Int }
 

@@ -1,9 +1,9 @@
 // The changes that a recovery can be made of, and which mixes of them are allowed.
 import ./command { Command }
+import ./measures { is_source_with_own_reader, lone_source, overloaded_keys }
 import ./settings { ReadRate, Retention, max_read_rate, max_retention, read_rate_step }
 import ./stream { PartitionCount, Stream, max_partitions }
 import ./traffic { Key }
-import ./measures { is_source_with_own_reader, lone_source, overloaded_keys }
 
 // The changes that the customer would accept.
 pub data Allowed {

@@ -1,13 +1,13 @@
 // The dialog that plans a recovery by a deadline. The stream stands still while it's drawn.
 import widgets/dialog
 import ./explanation
+import ./measures
 import ./plan { Allowed, Plan }
 import ./plan_figures { Figures, figures_at }
 import ./recovery { Deadline }
 import ./session
 import ./settings { max_retention }
 import ./wording
-import ./measures
 
 pub view Planner() {
   var deadline = Deadline.five_minutes

@@ -1,10 +1,10 @@
 // The readers, and the wires that tie each partition to its own.
 import icons { Icon }
+import ./measures
 import ./partition { ReaderId }
 import ./session
 import ./stream { Reader }
 import ./wording
-import ./measures
 
 // readers.css has a color for each of `tone-0` to `tone-7`, which are the look's chart colors.
 const tone_count = 8

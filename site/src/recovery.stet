@@ -1,8 +1,8 @@
 // Finds the best plan for clearing the backlog by a deadline.
+import ./measures
 import ./plan { Allowed, Layout, Plan }
 import ./stream { Stream }
 import ./trial { Trial, TrialResult }
-import ./measures
 
 pub table Deadline | seconds: Size {
   one_minute       | 60

@@ -1,8 +1,8 @@
 import ./command { Command }
 import ./helpers { in_random_incident, opened, pressed }
+import ./measures
 import ./plan_figures { Figures, figures_at }
 import ./traffic { Key }
-import ./measures
 
 fn after_outage(seconds: Size) -> Stream {
   opened(:free_play, [:kill(1), :kill(2), :kill(3)], seconds)

@@ -140,15 +140,18 @@ pub spec fn Stream.has_same_losses(self, before: Stream) -> Bool {
 }
 
 // Nobody is dead, nothing is paused, waiting or left unread by a skip, and no reader is sent more
-// than it can read.
+// than it can read. This is what the claims mean by keeping up.
 pub spec fn Stream.is_calm(self) -> Bool {
-  every lane in @partitions {
+  is_clear = every lane in @partitions {
     lane.backlog() == 0 and lane.unread() == 0 and lane.pause_left == 0
   }
-    and every reader in @readers {
-      reader.is_alive() and @sent_to(reader.id) <= @settings.read_rate
-    }
-    and (not @readers.is_empty() or every sender in Key.all { @traffic.rate(sender) == 0 })
+
+  has_time = every reader in @readers {
+    reader.is_alive() and @sent_to(reader.id) <= @settings.read_rate
+  }
+
+  is_silent = every sender in Key.all { @traffic.rate(sender) == 0 }
+  is_clear and has_time and (not @readers.is_empty() or is_silent)
 }
 
 pub fn Stream.is_keeping_up(self) -> Bool {
